@@ -1,0 +1,54 @@
+import ./units { Metres, Position }
+
+// A piece of track. It includes `from` and stops just short of `to`, so two stretches that meet end
+// to end don't overlap.
+pub data Stretch { from: Position, to: Position } where from < to, "must start before it ends"
+
+pub fn Stretch.length(self) -> Metres { @to - @from }
+
+pub fn Stretch.covers(self, at: Metres) -> Bool { @from <= at < @to }
+
+pub fn Stretch.contains(self, other: Stretch) -> Bool { @from <= other.from and other.to <= @to }
+
+pub fn Stretch.overlaps(self, other: Stretch) -> Bool { @from < other.to and other.from < @to }
+
+// Returns the part of this stretch that's between two points. There has to be such a part.
+pub fn Stretch.clip(self, from: Metres, to: Metres) -> Stretch {
+  require from < to and from < @to and @from < to
+
+  Stretch { from: max(from, @from), to: min(to, @to) }
+}
+
+pub spec fn is_covered(stretches: [Stretch], at: Metres) -> Bool {
+  any stretch in stretches { stretch.covers(at) }
+}
+
+// Returns the parts of this stretch that none of `others` covers. Those may overlap, and be in any
+// order.
+pub fn Stretch.without(self, others: [Stretch]) -> List<Stretch> {
+  claim every at: Metres {
+    is_covered(result, at) == (@covers(at) and not is_covered(others, at))
+  }
+
+  // The parts are in order and don't touch, so each one is as long as it can be.
+  claim every i in 1..result.size { result[i - 1].to < result[i].from }
+
+  in_order = others.sorted_by(other => other.from)
+  var parts = List<Stretch>(), reached = @from
+  for index, other in in_order {
+    invariant @from <= reached <= @to
+    invariant every part in parts { part.to < reached or part.to == @to == reached }
+    invariant every i in 1..parts.size { parts[i - 1].to < parts[i].from }
+    invariant every done in in_order[..index] { min(done.to, @to) <= reached }
+    invariant every at: Metres {
+      is_covered(parts, at) == (@from <= at < reached and not is_covered(in_order, at))
+    }
+
+    next_covered = min(other.from, @to)
+    if reached < next_covered { parts.push(Stretch { from: reached, to: next_covered }) }
+    reached = max(reached, min(other.to, @to))
+  }
+
+  if reached < @to { parts.push(Stretch { from: reached, to: @to }) }
+  parts
+}
