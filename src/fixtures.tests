@@ -1,5 +1,34 @@
 // Sample values that the tests share.
+import time
+import ./standard { Band, Limits, RepairDays, Standard }
 import ./stretch { Stretch }
-import ./units { Position }
+import ./units { Allowance, Position }
 
 pub fn between(from: Position, to: Position) -> Stretch { Stretch { from, to } }
+
+pub fn date(text: Str) -> time.Date { time.Date.read(text) else panic("a test's date is valid") }
+
+// Each check has a different limit, so that a test notices if two are swapped.
+fn limits(gauge: Allowance) -> Limits {
+  Limits {
+    wide_gauge: gauge,
+    tight_gauge: gauge - 5,
+    cant: gauge + 1,
+    top: gauge + 2,
+    alignment: gauge + 3,
+    twist: [gauge - 2, gauge + 4],
+  }
+}
+
+pub fn sample_standard() -> Standard {
+  Standard {
+    twist_lengths: [2, 4.5],
+    tolerances: limits(10),
+    bands: [
+      Band { speed: 50, urgency: :routine, limits: limits(15) },
+      Band { speed: 30, urgency: :priority, limits: limits(20) },
+      Band { speed: 10, urgency: :urgent, limits: limits(30) },
+    ],
+    repair_days: RepairDays { routine: 90, priority: 28, urgent: 7, immediate: 0 },
+  }
+}
