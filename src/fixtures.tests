@@ -1,4 +1,5 @@
 // Sample values that the tests share.
+import json { Json }
 import time
 import ./standard { Band, Limits, RepairDays, Standard }
 import ./stretch { Stretch }
@@ -31,4 +32,10 @@ pub fn sample_standard() -> Standard {
     ],
     repair_days: RepairDays { routine: 90, priority: 28, urgent: 7, immediate: 0 },
   }
+}
+
+// Returns why this JSON can't be read as a T.
+pub fn refusal<T: Json + Owned>(written: Str) -> Text {
+  _ = json.decode_strict<T>(written) catch e { return "{e}" }
+  panic("the JSON was accepted")
 }

@@ -1,4 +1,4 @@
-import ./fixtures { date, sample_standard }
+import ./fixtures { date, refusal, sample_standard }
 
 fn speed_for(check: Check, deviation: Millimetres) -> Speed? {
   sample_standard().grade(check, deviation)?.speed
@@ -31,12 +31,7 @@ test "tables that contradict themselves are refused" {
     (`[2.000,4.500]`, `[]`, "at least one twist length"),
     (`"urgent":7`, `"urgent":29`, "can't be given longer"),
   )
-  _ = json.decode_strict<Standard>(written.replace(right, wrong)) catch e {
-    expect "{e}".contains(reason)
-    return
-  }
-
-  panic("{wrong} was accepted")
+  expect refusal<Standard>(written.replace(right, wrong)).contains(reason)
 }
 
 test "a deadline counts calendar days from the survey" {

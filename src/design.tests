@@ -1,0 +1,95 @@
+import ./fixtures { refusal }
+
+const right_hand = Curve {
+  from: 100,
+  to: 160,
+  direction: :right,
+  radius: 25,
+  cant: 60,
+  widening: 6,
+  transition_in: 20,
+  transition_out: 10,
+}
+
+// This shares its first transition with the end of `right_hand`.
+const left_hand = Curve {
+  from: 150,
+  to: 200,
+  direction: :left,
+  radius: 50,
+  cant: 40,
+  transition_in: 10,
+}
+
+fn line_with(take curves: List<Curve>) -> Line {
+  Line { from: 0, to: 300, speed: 50, gauge: 1435, chord: 10, curves }
+}
+
+test "straight track is level and has no versine" {
+  line = line_with([right_hand])
+  at: Position = each(0, 95, 165, 300)
+  expect line.gauge_at(at) == 1435 and line.cant_at(at) == 0 and line.versine_at(at) == 0
+}
+
+test "cant and widening build up along a transition, and run out along the other" {
+  line = line_with([right_hand])
+  expect line.cant_at(100) == 0 and line.cant_at(105) == 15 and line.cant_at(120) == 60
+  expect line.cant_at(150) == 60 and line.cant_at(159) == 6 and line.cant_at(160) == 0
+  expect line.gauge_at(110) == 1438 and line.gauge_at(130) == 1441
+}
+
+test "a reverse curve runs from one cant to the other along its shared transition" {
+  line = line_with([right_hand, left_hand])
+  expect line.cant_at(150) == 60 and line.cant_at(155) == 10 and line.cant_at(160) == -40
+}
+
+test "the versine of a circle is R - sqrt(R² - (chord / 2)²)" {
+  line = line_with([right_hand, left_hand])
+  expect line.versine_at(135) == 505.10 and line.versine_at(180) == -250.63
+}
+
+// The curvature of `right_hand` and `left_hand` together, written out by hand.
+fn curvature(at: F64) -> F64 {
+  if at < 100.0 or at >= 200.0 { return 0.0 }
+  if at < 120.0 { return 0.04 * (at - 100.0) / 20.0 }
+  if at < 150.0 { return 0.04 }
+  if at < 160.0 { 0.04 - 0.06 * (at - 150.0) / 10.0 } else { -0.02 }
+}
+
+// Walks along the track a millimetre at a time, until it's 10 m in a straight line between the
+// walker who went forward and the one who went back. Returns the versine in millimetres.
+fn versine_by_walking(at: F64) -> F64 {
+  step = 0.001
+  var walked = 0.0, headings = [0.0, 0.0], xs = [0.0, 0.0], ys = [0.0, 0.0]
+  while (xs[0] + xs[1]).hypot(ys[0] - ys[1]) < 10.0 {
+    for side, way in [1.0, -1.0] {
+      turn = curvature(at + way * (walked + step / 2.0)) * step
+      xs[side] += step * (headings[side] + turn / 2.0).cos()
+      ys[side] += step * (headings[side] + turn / 2.0).sin()
+      headings[side] += turn
+    }
+
+    walked += step
+  }
+
+  1000.0 * (xs[0] * ys[1] + xs[1] * ys[0]) / (xs[0] + xs[1]).hypot(ys[0] - ys[1])
+}
+
+test "the versine is within half a millimetre of a chord laid on the track" {
+  line = line_with([right_hand, left_hand])
+  for metre in 90..=210 {
+    expect (F64(line.versine_at(Metres(metre))) - versine_by_walking(F64(metre))).abs() < 0.5
+  }
+}
+
+test "a design that can't be built is refused" {
+  written = json.encode(line_with([right_hand, left_hand]))
+  (right, wrong, reason) = each(
+    (`"from_m":150.000`, `"from_m":149`, "may overlap only"),
+    (`"radius_m":25.000`, `"radius_m":9`, "less than the chord"),
+    (`"transition_in_m":20.000`, `"transition_in_m":51`, "shorter than its transitions"),
+    (`"to_m":300.000`, `"to_m":0`, "must start before it ends"),
+    (`"speed_kmh":50`, `"speed_kmh":0`, "above 0"),
+  )
+  expect refusal<Line>(written.replace(right, wrong)).contains(reason)
+}
