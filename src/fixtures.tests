@@ -1,8 +1,10 @@
 // Sample values that the tests share.
 import json { Json }
 import time
+import ./design { Line }
 import ./standard { Band, Limits, RepairDays, Standard }
 import ./stretch { Stretch }
+import ./survey { Reading }
 import ./units { Allowance, Position }
 
 pub fn between(from: Position, to: Position) -> Stretch { Stretch { from, to } }
@@ -39,3 +41,11 @@ pub fn refusal<T: Json + Owned>(written: Str) -> Text {
   _ = json.decode_strict<T>(written) catch e { return "{e}" }
   panic("the JSON was accepted")
 }
+
+pub fn survey_date() -> time.Date { date("2027-01-05") }
+
+pub fn straight_line(to: Position) -> Line {
+  Line { from: 0, to, speed: 50, gauge: 1435, chord: 10 }
+}
+
+pub fn perfect(at: Position) -> Reading { Reading { at, gauge: 1435, cant: 0, top: 0, versine: 0 } }

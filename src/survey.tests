@@ -1,0 +1,34 @@
+import ./fixtures { perfect, straight_line, survey_date }
+
+const header = "position_m,gauge_mm,cant_mm,top_mm,versine_mm\n"
+
+test "a blank cell is a missing value, and not a zero" {
+  expect read_csv("{header}0.25, 1436.5, ,-2,\n")
+    == [Reading { at: 0.25, gauge: 1436.5, cant: none, top: -2, versine: none }]
+}
+
+test "a cell that isn't a number in range is refused, with its place" {
+  cell = each("wide", "NaN", "100000.01", "1435.001")
+  expect read_csv("{header}0,1435,0,0,0\n1,{cell},0,0,0\n") fails csv.RecordError {
+    column: "gauge_mm",
+    line: 3,
+    ..,
+  }
+}
+
+test "a missing column or a short row is refused" {
+  expect read_csv("position_m,gauge_mm,cant_mm,top_mm\n0,1435,0,0\n") fails _
+  expect read_csv("{header}0,1435,0\n") fails _
+}
+
+test "readings are put in order" {
+  survey = Survey(straight_line(10), survey_date(), [perfect(10), perfect(0), perfect(4)])
+  expect survey.readings == [perfect(0), perfect(4), perfect(10)]
+}
+
+test "a reading off the line, or two at one position, are refused" {
+  line = straight_line(10)
+  expect Survey(line, survey_date(), [perfect(10.001)]) fails :off_the_line(_)
+  expect Survey(line, survey_date(), [perfect(-0.001)]) fails :off_the_line(_)
+  expect Survey(line, survey_date(), [perfect(3), perfect(5), perfect(3)]) fails :measured_twice(_)
+}
