@@ -4,8 +4,8 @@ import time
 import ./design { Line }
 import ./standard { Band, Limits, RepairDays, Standard }
 import ./stretch { Stretch }
-import ./survey { Reading }
-import ./units { Allowance, Position }
+import ./survey { Reading, Survey }
+import ./units { Allowance, Metres, Position }
 
 pub fn between(from: Position, to: Position) -> Stretch { Stretch { from, to } }
 
@@ -25,6 +25,7 @@ fn limits(gauge: Allowance) -> Limits {
 
 pub fn sample_standard() -> Standard {
   Standard {
+    max_spacing: 1,
     twist_lengths: [2, 4.5],
     tolerances: limits(10),
     bands: [
@@ -49,3 +50,12 @@ pub fn straight_line(to: Position) -> Line {
 }
 
 pub fn perfect(at: Position) -> Reading { Reading { at, gauge: 1435, cant: 0, top: 0, versine: 0 } }
+
+// Returns a perfect reading at every metre from 0 to `last`, so that each index is a position.
+pub fn perfect_readings(last: Int) -> List<Reading> {
+  List.filled_by(last + 1, metre => perfect(Metres(metre)))
+}
+
+pub fn survey_of(line_length: Position, take readings: List<Reading>) -> Survey {
+  Survey(straight_line(line_length), survey_date(), readings)
+}

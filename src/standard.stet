@@ -33,6 +33,7 @@ pub data RepairDays { routine: Days, priority: Days, urgent: Days, immediate: Da
   where routine >= priority >= urgent >= immediate, "a more urgent repair can't be given longer"
 
 pub data Standard {
+  max_spacing: Length,  // Track between readings that are further apart is unmeasured.
   twist_lengths: List<Length>,
   tolerances: Limits,  // Track that's within these has no defect.
   bands: List<Band>,   // From the best condition to the worst.
@@ -59,7 +60,10 @@ pub Limits is Json {
 }
 
 pub Band is Json { speed as "speed_kmh" }
-pub Standard is Json { twist_lengths as "twist_lengths_m" }
+
+pub Standard is Json {
+  max_spacing as "max_spacing_m", twist_lengths as "twist_lengths_m"
+}
 
 // What the tables require of track that's out of tolerance.
 pub data Grade { speed: Speed, urgency: Urgency }
