@@ -68,6 +68,15 @@ pub Standard is Json {
 // What the tables require of track that's out of tolerance.
 pub data Grade { speed: Speed, urgency: Urgency }
 
+pub spec fn Grade.is_as_strict_as(self, other: Grade) -> Bool {
+  @speed <= other.speed and @urgency.rank() >= other.urgency.rank()
+}
+
+pub fn Grade.stricter(self, other: Grade) -> Grade {
+  urgency = if other.urgency.rank() > @urgency.rank() { other.urgency } else { @urgency }
+  Grade { speed: min(@speed, other.speed), urgency }
+}
+
 pub fn Check.fault(self) -> Fault {
   match self {
     :gauge => :gauge
@@ -163,9 +172,7 @@ pub proof fn worse_is_never_better(
   require 0 <= bad <= worse or worse <= bad <= 0
 
   claim if standard.grade(check, bad) is some(grade) {
-    standard.grade(check, worse) is some(lower)
-      and lower.speed <= grade.speed
-      and lower.urgency.rank() >= grade.urgency.rank()
+    standard.grade(check, worse) is some(lower) and lower.is_as_strict_as(grade)
   }
 }
 
