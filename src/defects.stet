@@ -11,8 +11,15 @@ pub data Defect {
   worst: Finding,
 }
 
-// Returns the defects in order of where they start.
+pub spec fn is_in_order(defects: [Defect]) -> Bool {
+  every later in 0..defects.size {
+    every earlier in 0..later { defects[earlier].stretch.from <= defects[later].stretch.from }
+  }
+}
+
 pub fn find_defects(survey: Survey, standard: Standard) -> List<Defect> {
+  claim is_in_order(result)
+
   var defects = List<Defect>()
   for fault in Fault.all {
     defects.append(join(fault, findings(survey, standard, fault)))

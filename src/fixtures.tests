@@ -1,8 +1,10 @@
 // Sample values that the tests share.
 import json { Json }
 import time
+import ./defects { Defect }
 import ./design { Line }
-import ./standard { Band, Limits, RepairDays, Standard }
+import ./findings { Finding }
+import ./standard { Band, Fault, Grade, Limits, RepairDays, Standard }
 import ./stretch { Stretch }
 import ./survey { Reading, Survey }
 import ./units { Allowance, Metres, Position }
@@ -58,4 +60,10 @@ pub fn perfect_readings(last: Int) -> List<Reading> {
 
 pub fn survey_of(line_length: Position, take readings: List<Reading>) -> Survey {
   Survey(straight_line(line_length), survey_date(), readings)
+}
+
+// Makes a defect for tests that don't look at its worst reading.
+pub fn defect(fault: Fault, stretch: Stretch, grade: Grade) -> Defect {
+  worst = Finding { check: :top, at: stretch.from, deviation: 99, grade, stretch }
+  Defect { fault, stretch, grade, worst }
 }

@@ -14,6 +14,14 @@ pub type Urgency = routine | priority | urgent | immediate
 
 pub fn Urgency.rank(self) -> Int { Int(self) }
 
+pub fn Urgency.raised(self) -> Urgency {
+  match self {
+    :routine => :priority
+    :priority => :urgent
+    :urgent | :immediate => :immediate
+  }
+}
+
 // The largest deviations that are allowed. A value that's exactly on a limit is within it.
 pub data Limits {
   wide_gauge: Allowance,
@@ -174,6 +182,11 @@ pub proof fn worse_is_never_better(
   claim if standard.grade(check, bad) is some(grade) {
     standard.grade(check, worse) is some(lower) and lower.is_as_strict_as(grade)
   }
+}
+
+// Raising an urgency never puts the repair off.
+pub proof fn raising_never_delays(days: RepairDays, urgency: Urgency) {
+  claim days.allowed(urgency.raised()) <= days.allowed(urgency)
 }
 
 pub fn RepairDays.allowed(self, urgency: Urgency) -> Days {

@@ -1,0 +1,109 @@
+// Decides how urgent each defect is, and by when it has to be repaired.
+import time
+import ./defects { Defect, is_in_order }
+import ./standard { RepairDays, Urgency }
+
+pub data Repair {
+  defect: Defect,
+  coincides_with: List<Size>,  // The indexes of the defects of other faults on the same track.
+  urgency: Urgency,
+  deadline: time.Date,
+}
+
+pub data DeadlineTooLate {}
+
+pub DeadlineTooLate is Shown {
+  fn text(self) -> Text { "a repair deadline is beyond the end of the calendar" }
+}
+
+pub spec fn coincide(one: Defect, other: Defect) -> Bool {
+  one.fault != other.fault and one.stretch.overlaps(other.stretch)
+}
+
+// Returns a repair for each defect, at the same index.
+pub fn plan_repairs(defects: [Defect], days: RepairDays, surveyed: time.Date) -> List<Repair> {
+  proved require is_in_order(defects)
+
+  claim if succeeds {
+    result.size == defects.size
+      and every i in 0..defects.size { is_repair_for(result[i], defects[i], defects) }
+      and every repair in result { days.deadline(surveyed, repair.urgency) == repair.deadline }
+  }
+
+  partners = coincidences(defects)
+  var repairs = List<Repair>()
+  for index, defect in defects {
+    invariant repairs.size == index
+    invariant every i in 0..index { is_repair_for(repairs[i], defects[i], defects) }
+    invariant every repair in repairs { days.deadline(surveyed, repair.urgency) == repair.deadline }
+
+    coincides_with = partners[index]
+    urgency = if coincides_with.is_empty() {
+      defect.grade.urgency
+    } else {
+      defect.grade.urgency.raised()
+    }
+
+    prove coincides_with.is_empty() or coincide(defect, defects[coincides_with[0]])
+    deadline = days.deadline(surveyed, urgency) else fail DeadlineTooLate {}
+    repairs.push(Repair { defect, coincides_with, urgency, deadline })
+  }
+
+  repairs
+}
+
+// A defect goes up by one step if it coincides with any other, unless it's already at the top.
+pub spec fn is_repair_for(repair: Repair, defect: Defect, defects: [Defect]) -> Bool {
+  steps = if any other in defects { coincide(defect, other) } { 1 } else { 0 }
+  repair.defect == defect
+    and repair.urgency.rank() == min(defect.grade.urgency.rank() + steps, Urgency.immediate.rank())
+}
+
+// Returns, for each defect, the indexes of those that it coincides with, in order.
+fn coincidences(defects: [Defect]) -> List<List<Size>> {
+  proved require is_in_order(defects)
+
+  claim result.size == defects.size
+  claim every i in 0..defects.size {
+    every j: Size {
+      result[i].has(j) == (j < defects.size and coincide(defects[i], defects[j]))
+    }
+  }
+
+  var partners = List.filled(defects.size, List<Size>())
+  for earlier, defect in defects {
+    invariant has_pairs_before(partners, defects, earlier, earlier)
+
+    var later = earlier + 1
+    while later < defects.size and defects[later].stretch.from < defect.stretch.to {
+      invariant earlier < later <= defects.size
+      invariant has_pairs_before(partners, defects, earlier, later)
+
+      if defects[later].fault != defect.fault {
+        partners[earlier].push(later)
+        partners[later].push(earlier)
+      }
+
+      later += 1
+    }
+  }
+
+  partners
+}
+
+// Says that `partners` has just the coinciding pairs that come before (earlier, later).
+spec fn has_pairs_before(
+  partners: [List<Size>],
+  defects: [Defect],
+  earlier: Int,
+  later: Int,
+) -> Bool {
+  partners.size == defects.size and every i in 0..defects.size {
+    every j: Size {
+      partners[i].has(j)
+        == (j < defects.size
+          and coincide(defects[i], defects[j])
+          and (min(i, j) < earlier or (min(i, j) == earlier and max(i, j) < later)))
+    }
+  }
+}
