@@ -1,0 +1,168 @@
+// A speed profile gives each position on a line one speed. It's a list of limits, end to end.
+import ./stretch { Stretch }
+import ./units { Metres, Position, Speed }
+
+pub data Limit { stretch: Stretch, speed: Speed }
+
+// The limits are in order, and no two overlap.
+pub spec fn are_apart(limits: [Limit]) -> Bool {
+  every later in 0..limits.size {
+    every earlier in 0..later { limits[earlier].stretch.to <= limits[later].stretch.from }
+  }
+}
+
+// Some limit keeps trams at this position to this speed or less.
+pub spec fn is_held_to(limits: [Limit], at: Metres, speed: Int) -> Bool {
+  any limit in limits { limit.stretch.covers(at) and limit.speed <= speed }
+}
+
+// Returns the profile that gives each position the lowest of the line's speed and those of the
+// demands that cover it. The demands may overlap, and be in any order.
+pub fn strictest(line: Limit, demands: [Limit]) -> List<Limit> {
+  require demands.all(demand => line.stretch.contains(demand.stretch))
+
+  claim are_apart(result)
+  claim every at: Metres {
+    every speed: Int {
+      is_held_to(result, at, speed)
+        == ((line.stretch.covers(at) and line.speed <= speed) or is_held_to(demands, at, speed))
+    }
+  }
+
+  var pieces = cut_at_ends(line, demands)
+  for index, demand in demands {
+    invariant are_apart(pieces) and lines_up(pieces, demands)
+    invariant every at: Metres {
+      every speed: Int {
+        is_held_to(pieces, at, speed)
+          == ((line.stretch.covers(at) and line.speed <= speed)
+            or is_held_to(demands[..index], at, speed))
+      }
+    }
+
+    lower(edit pieces, demand)
+  }
+
+  join_equal(pieces)
+}
+
+// No demand starts or ends partway along a piece.
+spec fn lines_up(pieces: [Limit], demands: [Limit]) -> Bool {
+  every piece in pieces {
+    every demand in demands {
+      if demand.stretch.overlaps(piece.stretch) { demand.stretch.contains(piece.stretch) }
+    }
+  }
+}
+
+fn cut_at_ends(line: Limit, demands: [Limit]) -> List<Limit> {
+  proved require demands.all(demand => line.stretch.contains(demand.stretch))
+
+  claim are_apart(result) and lines_up(result, demands)
+  claim every at: Metres {
+    every speed: Int {
+      is_held_to(result, at, speed) == (line.stretch.covers(at) and line.speed <= speed)
+    }
+  }
+
+  var cuts: List<Position> = [line.stretch.to]
+  for index, demand in demands {
+    invariant cuts.has(line.stretch.to) and every cut in cuts { cut <= line.stretch.to }
+    invariant every done in demands[..index] {
+      cuts.has(done.stretch.from) and cuts.has(done.stretch.to)
+    }
+
+    cuts.push(demand.stretch.from)
+    cuts.push(demand.stretch.to)
+  }
+
+  cuts.sort()
+  var pieces = List<Limit>(), reached = line.stretch.from
+  for index, cut in cuts {
+    invariant line.stretch.from <= reached <= line.stretch.to
+    invariant every done in cuts[..index] { done <= reached }
+    invariant every piece in pieces { piece.stretch.to <= reached }
+    invariant are_apart(pieces) and lines_up(pieces, demands)
+    invariant every at: Metres {
+      every speed: Int {
+        is_held_to(pieces, at, speed) == (line.stretch.from <= at < reached and line.speed <= speed)
+      }
+    }
+
+    if cut <= reached { continue }
+    prove every other in cuts { other <= reached or cut <= other }
+    pieces.push(Limit { stretch: Stretch { from: reached, to: cut }, speed: line.speed })
+    reached = cut
+  }
+
+  pieces
+}
+
+// Slows each piece that the demand overlaps.
+fn lower(edit pieces: List<Limit>, demand: Limit) {
+  proved require are_apart(pieces)
+
+  claim pieces.size == old pieces.size
+  claim every i, was in old pieces {
+    pieces[i].stretch == was.stretch
+      and pieces[i].speed
+        == if was.stretch.overlaps(demand.stretch) {
+          min(was.speed, demand.speed)
+        } else {
+          was.speed
+        }
+  }
+
+  (first, end) = overlapping(pieces, demand.stretch)
+  for index in first..end { pieces[index].speed = min(pieces[index].speed, demand.speed) }
+}
+
+// Returns the range of indexes of the limits that overlap a stretch.
+pub fn overlapping(limits: [Limit], stretch: Stretch) -> (Size, Size) {
+  proved require are_apart(limits)
+
+  claim result.1 <= limits.size
+  claim every i, limit in limits {
+    limit.stretch.overlaps(stretch) == (result.0 <= i < result.1)
+  }
+
+  first = limits.partition_point(limit => limit.stretch.to <= stretch.from)
+  end = limits.partition_point(limit => limit.stretch.from < stretch.to)
+  (first, end)
+}
+
+// Joins neighbours that have the same speed.
+fn join_equal(pieces: [Limit]) -> List<Limit> {
+  proved require are_apart(pieces)
+
+  claim are_apart(result)
+  claim every at: Metres {
+    every speed: Int {
+      is_held_to(result, at, speed) == is_held_to(pieces, at, speed)
+    }
+  }
+
+  var joined = List<Limit>()
+  for index, piece in pieces {
+    invariant are_apart(joined)
+    invariant every limit in joined {
+      index > 0 and limit.stretch.to <= pieces[index - 1].stretch.to
+    }
+
+    invariant every at: Metres {
+      every speed: Int {
+        is_held_to(joined, at, speed) == is_held_to(pieces[..index], at, speed)
+      }
+    }
+
+    if edit joined.last() is some(last)
+        and last.speed == piece.speed
+        and last.stretch.to == piece.stretch.from {
+      last.stretch.to = piece.stretch.to
+    } else {
+      joined.push(piece)
+    }
+  }
+
+  joined
+}
