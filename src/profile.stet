@@ -1,6 +1,6 @@
 // A speed profile gives each position on a line one speed. It's a list of limits, end to end.
 import ./stretch { Stretch }
-import ./units { Metres, Position, Speed }
+import ./units { Distance, Metres, Position, Speed }
 
 pub data Limit { stretch: Stretch, speed: Speed }
 
@@ -129,6 +129,51 @@ pub fn overlapping(limits: [Limit], stretch: Stretch) -> (Size, Size) {
   first = limits.partition_point(limit => limit.stretch.to <= stretch.from)
   end = limits.partition_point(limit => limit.stretch.from < stretch.to)
   (first, end)
+}
+
+// Merges each piece that's too short to be worth speeding up for into a slower neighbour. Faster
+// pieces go first, each into the faster of its slower neighbours, so that little speed is lost and
+// the result is the same from either end of the line.
+pub fn merge_short(profile: [Limit], shortest: Distance) -> List<Limit> {
+  proved require are_apart(profile)
+
+  claim are_apart(result)
+  claim is_no_faster(result, profile)
+
+  var merged = copy profile
+  for speed in reverse Set.of(profile.map(piece => piece.speed)).keys().sorted() {
+    invariant are_apart(merged) and is_no_faster(merged, profile)
+
+    merged = join_equal(slow_short(merged, speed, shortest))
+  }
+
+  merged
+}
+
+pub spec fn is_no_faster(after: [Limit], before: [Limit]) -> Bool {
+  every at: Metres {
+    every speed: Int {
+      if is_held_to(before, at, speed) { is_held_to(after, at, speed) }
+    }
+  }
+}
+
+// Gives each short piece of this speed the speed of a slower neighbour, if it has one.
+fn slow_short(profile: [Limit], speed: Speed, shortest: Distance) -> List<Limit> {
+  claim result.size == profile.size
+  claim every i, piece in profile {
+    result[i].stretch == piece.stretch and result[i].speed <= piece.speed
+  }
+
+  var slowed = copy profile
+  for index, piece in profile {
+    if piece.speed != speed or piece.stretch.length() >= shortest { continue }
+    nearby = profile[max(index - 1, 0)..min(index + 2, profile.size)]
+    slower = nearby.filter(other => other.speed < speed).max_by(other => other.speed) else continue
+    slowed[index].speed = slower.speed
+  }
+
+  slowed
 }
 
 // Joins neighbours that have the same speed.

@@ -27,3 +27,21 @@ test "equal demands that touch or overlap become one" {
 test "a demand never raises the line's speed" {
   expect strictest(line, [limit(5, 9, 70)]) == [line]
 }
+
+test "a short gap between two restrictions takes the faster one's speed" {
+  profile = [limit(0, 40, 0), limit(40, 59, 50), limit(59, 100, 30)]
+  expect merge_short(profile, 20) == [limit(0, 40, 0), limit(40, 100, 30)]
+  expect merge_short(profile, 19) == profile
+}
+
+test "short steps that are long enough together aren't slowed any further" {
+  profile = [limit(0, 20, 10), limit(20, 30, 20), limit(30, 40, 30), limit(40, 100, 50)]
+  expect merge_short(profile, 20) == [limit(0, 20, 10), limit(20, 40, 20), limit(40, 100, 50)]
+  expect merge_short(profile, 21) == [limit(0, 40, 10), limit(40, 100, 50)]
+}
+
+test "a short piece with no slower neighbour keeps its speed" {
+  profile = [limit(0, 40, 50), limit(40, 41, 10), limit(41, 100, 50)]
+  expect merge_short(profile, 20) == profile
+  expect merge_short([line], 500) == [line]
+}
