@@ -4,7 +4,7 @@ import time
 import ./defects { Defect }
 import ./design { Line }
 import ./findings { Finding }
-import ./standard { Band, Fault, Grade, Limits, RepairDays, Standard }
+import ./standard { Band, Fault, Grade, Limits, RepairDays, Standard, ZoneRules }
 import ./stretch { Stretch }
 import ./survey { Reading, Survey }
 import ./units { Allowance, Metres, Position }
@@ -36,6 +36,7 @@ pub fn sample_standard() -> Standard {
       Band { speed: 10, urgency: :urgent, limits: limits(30) },
     ],
     repair_days: RepairDays { routine: 90, priority: 28, urgent: 7, immediate: 0 },
+    zones: ZoneRules { margin: 3, sign_interval: 5, shortest: 15 },
   }
 }
 

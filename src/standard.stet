@@ -2,7 +2,7 @@
 // has to be repaired.
 import json { Json }
 import time
-import ./units { Allowance, Length, Millimetres, Speed }
+import ./units { Allowance, Distance, Length, Millimetres, Speed }
 
 pub type Fault = gauge | cant | top | alignment | twist
 
@@ -40,12 +40,20 @@ pub type Days = Int where it >= 0
 pub data RepairDays { routine: Days, priority: Days, urgent: Days, immediate: Days }
   where routine >= priority >= urgent >= immediate, "a more urgent repair can't be given longer"
 
+// What makes a speed restriction practical to sign and to drive.
+pub data ZoneRules {
+  margin: Distance,       // A zone goes at least this far past each end of a defect.
+  sign_interval: Length,  // Zones start and end on multiples of this, or at the ends of the line.
+  shortest: Distance,     // No zone is shorter than this, and nor is the track between two.
+}
+
 pub data Standard {
   max_spacing: Length,  // Track between readings that are further apart is unmeasured.
   twist_lengths: List<Length>,
   tolerances: Limits,  // Track that's within these has no defect.
   bands: List<Band>,   // From the best condition to the worst.
   repair_days: RepairDays,
+  zones: ZoneRules,
 }
   where not twist_lengths.is_empty(), "needs at least one twist length",
     not bands.is_empty(), "needs at least one band",
@@ -68,6 +76,10 @@ pub Limits is Json {
 }
 
 pub Band is Json { speed as "speed_kmh" }
+
+pub ZoneRules is Json {
+  margin as "margin_m", sign_interval as "sign_interval_m", shortest as "shortest_m"
+}
 
 pub Standard is Json {
   max_spacing as "max_spacing_m", twist_lengths as "twist_lengths_m"
