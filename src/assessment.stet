@@ -1,0 +1,120 @@
+// The library's entry point, which judges a survey by the operator's standard.
+import time
+import ./coverage { Unmeasured, is_measured, unmeasured }
+import ./defects { find_defects }
+import ./design { Line }
+import ./repairs { Repair, plan_repairs }
+import ./standard { Fault, Standard }
+import ./stretch { Stretch, is_covered }
+import ./survey { Survey }
+import ./units { Metres, Position, Speed }
+import ./zones { Zone, never_overlap, plan_zones, protect }
+
+// Each list is in order along the line. A defect is named by its index in `repairs`.
+pub type Assessment {
+  pub readonly line: Line,
+  pub readonly date: time.Date,
+  pub readonly repairs: List<Repair>,
+  pub readonly zones: List<Zone>,
+  pub readonly unmeasured: List<Unmeasured>,
+  pub readonly passed: List<Stretch>,
+}
+  claim never_overlap(@zones)
+  claim every zone in @zones { zone.speed < @line.speed }
+  claim every repair in @repairs { protect(@zones, repair.defect, @line) }
+  // Track is passed exactly where it has no defect, no restriction and no gap in its measurements.
+  claim every at: Metres {
+    is_covered(@passed, at)
+      == (@line.stretch().covers(at)
+        and not (any repair in @repairs { repair.defect.stretch.covers(at) })
+        and not (any zone in @zones { zone.stretch.covers(at) })
+        and not (any entry in @unmeasured { entry.stretch.covers(at) }))
+  }
+
+pub data LineTooFast { line_speed: Speed, top_speed: Speed }
+
+pub LineTooFast is Shown {
+  fn text(self) -> Text {
+    "the line's speed is {@line_speed} km/h, but the standard only goes up to {@top_speed} km/h"
+  }
+}
+
+pub fn assess(survey: Survey, standard: Standard) -> Assessment {
+  // Whatever the readings say, track is never passed unless it was measured for every fault.
+  claim if succeeds {
+    every fault: Fault {
+      every at: Metres {
+        if is_covered(result.passed, at) {
+          is_measured(survey.readings, fault, standard.max_spacing, at)
+        }
+      }
+    }
+  }
+
+  line = survey.line
+  if line.speed > standard.top_speed() {
+    fail LineTooFast { line_speed: line.speed, top_speed: standard.top_speed() }
+  }
+
+  defects = find_defects(survey, standard)
+  repairs = plan_repairs(defects, standard.repair_days, survey.date)
+  zones = plan_zones(line, defects, standard.zones)
+  gaps = unmeasured(survey, standard)
+  passed = passed_track(line.stretch(), repairs, zones, gaps)
+  Assessment { line, date: survey.date, repairs, zones, unmeasured: gaps, passed }
+}
+
+fn passed_track(
+  line: Stretch,
+  repairs: [Repair],
+  zones: [Zone],
+  gaps: [Unmeasured],
+) -> List<Stretch> {
+  claim every at: Metres {
+    is_covered(result, at)
+      == (line.covers(at)
+        and not (any repair in repairs { repair.defect.stretch.covers(at) })
+        and not (any zone in zones { zone.stretch.covers(at) })
+        and not (any entry in gaps { entry.stretch.covers(at) }))
+  }
+
+  defective = repairs.map(repair => repair.defect.stretch)
+  restricted = zones.map(zone => zone.stretch)
+  unknown = gaps.map(entry => entry.stretch)
+  line.without(defective + restricted + unknown)
+}
+
+// Returns true if the whole line is passed.
+pub fn Assessment.is_passed(self) -> Bool {
+  claim if result {
+    every at: Metres { is_covered(@passed, at) == @line.stretch().covers(at) }
+  }
+
+  @passed == [@line.stretch()]
+}
+
+pub type Clearance =
+  | measured(speed: Speed)
+  | unmeasured(ceiling: Speed)  // The survey can't vouch for this speed, or for any other.
+  | off_the_line
+
+// Returns the speed that applies at a position. The line's very end goes with the track before it.
+pub fn Assessment.clearance_at(self, position: Position) -> Clearance {
+  claim if result is :measured(speed) | :unmeasured(speed) {
+    speed <= @line.speed and every repair in @repairs {
+      if repair.defect.stretch.covers(position) and position < @line.to {
+        speed <= repair.defect.grade.speed
+      }
+    }
+  }
+
+  at: Metres = if position == @line.to { position - 0.001 } else { position }
+  if not @line.stretch().covers(at) { return :off_the_line }
+
+  speed = @zones.first_where(zone => zone.stretch.covers(at))?.speed else @line.speed
+  if @unmeasured.any(entry => entry.stretch.covers(at)) {
+    :unmeasured(speed)
+  } else {
+    :measured(speed)
+  }
+}

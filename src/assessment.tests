@@ -1,0 +1,45 @@
+import ./fixtures {
+  between, perfect_readings, sample_standard, straight_line, survey_date, survey_of,
+}
+
+test "a line that's measured throughout, and in tolerance, is passed" {
+  assessment = assess(survey_of(100, perfect_readings(100)), sample_standard())
+  expect assessment.is_passed()
+  expect assessment.clearance_at(each(0, 50, 100)) == :measured(50)
+  expect assessment.clearance_at(each(-0.001, 100.001)) == :off_the_line
+}
+
+test "a survey with no readings passes nothing" {
+  assessment = assess(survey_of(100, []), sample_standard())
+  expect assessment.passed.is_empty() and not assessment.is_passed()
+  expect assessment.clearance_at(each(0, 50, 100)) == :unmeasured(50)
+}
+
+test "one unmeasured millimetre keeps a line from being passed" {
+  assessment = assess(survey_of(100.001, perfect_readings(100)), sample_standard())
+  expect assessment.passed == [between(0, 100)] and not assessment.is_passed()
+}
+
+test "defects, zones and gaps are all kept out of the passed track" {
+  var readings = perfect_readings(100)
+  readings[10].top = 13
+  readings[50].gauge = 1460
+  readings[52].top = none
+  readings[80].top = none
+  assessment = assess(survey_of(100, readings), sample_standard())
+  expect assessment.passed == [between(0, 9), between(11, 40), between(60, 79), between(81, 100)]
+  expect assessment.clearance_at(10) == :measured(50)
+  expect assessment.clearance_at(50) == :measured(10)
+  expect assessment.clearance_at(52) == :unmeasured(10)
+}
+
+test "a bad reading at the very end of the line is restricted" {
+  var readings = perfect_readings(100)
+  readings[100].gauge = 1500
+  expect assess(survey_of(100, readings), sample_standard()).clearance_at(100) == :measured(0)
+}
+
+test "a line that's faster than the tables go is refused" {
+  survey = Survey(Line { ..straight_line(100), speed: 51 }, survey_date(), [])
+  expect assess(survey, sample_standard()) fails LineTooFast { line_speed: 51, top_speed: 50 }
+}
