@@ -5,6 +5,7 @@ import system
 import time
 import ./assessment { assess }
 import ./design { Line }
+import ./json_report { json_report }
 import ./standard { Standard }
 import ./survey { Reading, Survey, read_csv }
 import ./text_report { text_report }
@@ -16,6 +17,7 @@ data Options {
   line: cli.File,      // the line's design, as JSON
   standard: cli.File,  // the operator's tables, as JSON
   date: time.Date,     // the day of the survey, from which deadlines count
+  wants_json: Bool,    // write the report as JSON
 }
 
 Options is cli.Cli {
@@ -23,6 +25,7 @@ Options is cli.Cli {
   line as "--line FILE"
   standard as "--standard FILE"
   date as "--date YYYY-MM-DD"
+  wants_json as "--json"
 }
 
 type BadInput { message: Text }
@@ -52,7 +55,13 @@ fn run(options: Options) -> Outcome {
     fail BadInput { message: "{e}" }
   }
 
-  Outcome { report: text_report(assessment, standard), is_passed: assessment.is_passed() }
+  report = if options.wants_json {
+    json_report(assessment, standard)
+  } else {
+    text_report(assessment, standard)
+  }
+
+  Outcome { report, is_passed: assessment.is_passed() }
 }
 
 fn main() -> u8 {

@@ -28,6 +28,16 @@ test "the example's report" with scenarios {
   })
 }
 
+test "--json changes the report, but not the exit code" with scenarios {
+  with_example(() => {
+    result = run_command("{command} --json")
+    expect result.exit_code == 1
+    expect result.stdout.starts_with(
+      `{"date":"2027-01-05","is_passed":false,"defects":[{"id":"D1",`
+    )
+  })
+}
+
 test "a sound line is passed, and a very bad one is closed" with scenarios {
   with_example(() => {
     write_file("line.json", `{"from_m":0,"to_m":6,"speed_kmh":40,"gauge_mm":1000,"chord_m":10}`)

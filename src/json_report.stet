@@ -1,0 +1,82 @@
+// Writes an assessment for other programs to read. These records are the output's layout.
+import json { Json }
+import time
+import ./assessment { Assessment }
+import ./repairs { Repair }
+import ./standard { Fault, Standard, Urgency }
+import ./text_report { defect_id }
+import ./units { Metres, Millimetres, Speed }
+
+data Report is Json {
+  date: time.Date,
+  is_passed: Bool,
+  defects: List<DefectEntry>,
+  zones: List<ZoneEntry>,
+  unmeasured: List<UnmeasuredEntry>,
+  passed: List<PassedEntry>,
+}
+
+data DefectEntry {
+  id: Text,
+  fault: Fault,
+  from_m: Metres,
+  to_m: Metres,
+  worst_mm: Millimetres,
+  worst_at_m: Metres,
+  twist_length_m: Metres?,
+  speed_kmh: Speed,
+  urgency: Urgency,
+  deadline: time.Date,
+  coincides_with: List<Text>,
+}
+
+data ZoneEntry { from_m: Metres, to_m: Metres, speed_kmh: Speed, fix_to_lift: List<Text> }
+data UnmeasuredEntry { from_m: Metres, to_m: Metres, faults: List<Fault> }
+data PassedEntry { from_m: Metres, to_m: Metres }
+
+pub fn json_report(assessment: Assessment, standard: Standard) -> Text {
+  repairs = assessment.repairs
+  report = Report {
+    date: assessment.date,
+    is_passed: assessment.is_passed(),
+    defects: List.filled_by(repairs.size, index => defect_entry(index, repairs[index], standard)),
+    zones: assessment.zones.map(zone => ZoneEntry {
+      from_m: zone.stretch.from,
+      to_m: zone.stretch.to,
+      speed_kmh: zone.speed,
+      fix_to_lift: zone.to_fix.map(defect_id),
+    }),
+    unmeasured: assessment.unmeasured.map(entry => UnmeasuredEntry {
+      from_m: entry.stretch.from,
+      to_m: entry.stretch.to,
+      faults: entry.faults,
+    }),
+    passed: assessment.passed.map(stretch => PassedEntry {
+      from_m: stretch.from,
+      to_m: stretch.to,
+    }),
+  }
+
+  "{json.encode(report)}\n"
+}
+
+fn defect_entry(index: Size, repair: Repair, standard: Standard) -> DefectEntry {
+  defect = repair.defect
+  DefectEntry {
+    id: defect_id(index),
+    fault: defect.fault,
+    from_m: defect.stretch.from,
+    to_m: defect.stretch.to,
+    worst_mm: defect.worst.deviation,
+    worst_at_m: defect.worst.at,
+    twist_length_m: if defect.worst.check is :twist(which) {
+      standard.twist_lengths[which]
+    } else {
+      none
+    },
+    speed_kmh: defect.grade.speed,
+    urgency: repair.urgency,
+    deadline: repair.deadline,
+    coincides_with: repair.coincides_with.map(defect_id),
+  }
+}
