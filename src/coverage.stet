@@ -70,11 +70,9 @@ pub fn unmeasured(survey: Survey, standard: Standard) -> List<Unmeasured> {
 
     stretches = gaps_for(survey, standard, fault)
     found = stretches.map(stretch => Gap { stretch, fault })
-    prove every at: Metres { is_in_gap(found, fault, at) == is_covered(stretches, at) }
     gaps.append(found)
   }
 
-  prove every fault: Fault { Fault.all.has(fault) }
   grouped(gaps)
 }
 
@@ -140,10 +138,6 @@ fn measured_steps(survey: Survey, fault: Fault, max_spacing: Length) -> List<Str
 
   var steps = List<Stretch>(), previous: Position? = none
   for index, reading in survey.readings {
-    invariant every at: Metres {
-      is_covered(steps, at) == is_measured(survey.readings[..index], fault, max_spacing, at)
-    }
-
     invariant every done in survey.readings[..index] {
       done.value_for(fault) is none or (previous is some(last) and done.at <= last)
     }

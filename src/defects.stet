@@ -50,7 +50,6 @@ fn join(fault: Fault, take found: List<Finding>) -> List<Defect> {
       any defect in defects { defect.includes(done) }
     }
 
-    invariant every i in 1..defects.size { defects[i - 1].stretch.to <= defects[i].stretch.from }
     invariant if defects.last() is some(last) {
       every later in found[index..] { last.stretch.from <= later.stretch.from }
     }

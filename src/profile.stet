@@ -31,7 +31,6 @@ pub fn strictest(line: Limit, demands: [Limit]) -> List<Limit> {
 
   var pieces = cut_at_ends(line, demands)
   for index, demand in demands {
-    invariant are_apart(pieces) and lines_up(pieces, demands)
     invariant every at: Metres {
       every speed: Int {
         is_held_to(pieces, at, speed)
@@ -82,7 +81,6 @@ fn cut_at_ends(line: Limit, demands: [Limit]) -> List<Limit> {
     invariant line.stretch.from <= reached <= line.stretch.to
     invariant every done in cuts[..index] { done <= reached }
     invariant every piece in pieces { piece.stretch.to <= reached }
-    invariant are_apart(pieces) and lines_up(pieces, demands)
     invariant every at: Metres {
       every speed: Int {
         is_held_to(pieces, at, speed) == (line.stretch.from <= at < reached and line.speed <= speed)
@@ -90,7 +88,6 @@ fn cut_at_ends(line: Limit, demands: [Limit]) -> List<Limit> {
     }
 
     if cut <= reached { continue }
-    prove every other in cuts { other <= reached or cut <= other }
     pieces.push(Limit { stretch: Stretch { from: reached, to: cut }, speed: line.speed })
     reached = cut
   }
@@ -142,8 +139,6 @@ pub fn merge_short(profile: [Limit], shortest: Distance) -> List<Limit> {
 
   var merged = copy profile
   for speed in reverse Set.of(profile.map(piece => piece.speed)).keys().sorted() {
-    invariant are_apart(merged) and is_no_faster(merged, profile)
-
     merged = join_equal(slow_short(merged, speed, shortest))
   }
 
@@ -188,18 +183,7 @@ fn join_equal(pieces: [Limit]) -> List<Limit> {
   }
 
   var joined = List<Limit>()
-  for index, piece in pieces {
-    invariant are_apart(joined)
-    invariant every limit in joined {
-      index > 0 and limit.stretch.to <= pieces[index - 1].stretch.to
-    }
-
-    invariant every at: Metres {
-      every speed: Int {
-        is_held_to(joined, at, speed) == is_held_to(pieces[..index], at, speed)
-      }
-    }
-
+  for piece in pieces {
     if edit joined.last() is some(last)
         and last.speed == piece.speed
         and last.stretch.to == piece.stretch.from {

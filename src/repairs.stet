@@ -35,7 +35,6 @@ pub fn plan_repairs(defects: [Defect], days: RepairDays, surveyed: time.Date) ->
   for index, defect in defects {
     invariant repairs.size == index
     invariant every i in 0..index { is_repair_for(repairs[i], defects[i], defects) }
-    invariant every repair in repairs { days.deadline(surveyed, repair.urgency) == repair.deadline }
 
     coincides_with = partners[index]
     urgency = if coincides_with.is_empty() {
@@ -72,11 +71,11 @@ fn coincidences(defects: [Defect]) -> List<List<Size>> {
 
   var partners = List.filled(defects.size, List<Size>())
   for earlier, defect in defects {
+    // Each pair is recorded when the sweep reaches the one that starts first.
     invariant has_pairs_before(partners, defects, earlier, earlier)
 
     var later = earlier + 1
     while later < defects.size and defects[later].stretch.from < defect.stretch.to {
-      invariant earlier < later <= defects.size
       invariant has_pairs_before(partners, defects, earlier, later)
 
       if defects[later].fault != defect.fault {

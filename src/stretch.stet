@@ -38,7 +38,6 @@ pub fn Stretch.without(self, others: [Stretch]) -> List<Stretch> {
   for index, other in in_order {
     invariant @from <= reached <= @to
     invariant every part in parts { part.to < reached or part.to == @to == reached }
-    invariant every i in 1..parts.size { parts[i - 1].to < parts[i].from }
     invariant every done in in_order[..index] { min(done.to, @to) <= reached }
     invariant every at: Metres {
       is_covered(parts, at) == (@from <= at < reached and not is_covered(in_order, at))

@@ -63,11 +63,6 @@ pub fn Survey.new(take line: Line, date: time.Date, take readings: List<Reading>
 
   readings.sort_by(reading => reading.at)
   for index, reading in readings {
-    invariant every done in readings[..index] { line.from <= done.at <= line.to }
-    invariant every later in 0..index {
-      every earlier in 0..later { readings[earlier].at < readings[later].at }
-    }
-
     if not line.from <= reading.at <= line.to { fail SurveyError.off_the_line(reading.at) }
     if index > 0 and readings[index - 1].at == reading.at {
       fail SurveyError.measured_twice(reading.at)

@@ -52,9 +52,10 @@ pub fn plan_zones(line: Line, defects: [Defect], rules: ZoneRules) -> List<Zone>
         any zone in zones { zone.stretch.covers(at) and zone.speed <= defect.grade.speed }
       }
     } by {
+      // The defect's speed is carried through each stage.
       prove is_held_to(demands, at, defect.grade.speed)
-      prove is_held_to(profile, at, defect.grade.speed)
-      prove is_held_to(restricted, at, defect.grade.speed)
+      prove is_held_to(profile, at, defect.grade.speed)     // The strictest demand wins.
+      prove is_held_to(restricted, at, defect.grade.speed)  // Merging only slows.
     }
   }
 
