@@ -1,6 +1,6 @@
 // The library's entry point, which judges a survey by the operator's standard.
 import time
-import ./coverage { Unmeasured, is_measured, unmeasured }
+import ./coverage { Unmeasured, is_listed, is_measured, unmeasured }
 import ./defects { find_defects }
 import ./design { Line }
 import ./repairs { Repair, plan_repairs }
@@ -46,6 +46,18 @@ pub fn assess(survey: Survey, standard: Standard) -> Assessment {
       every at: Metres {
         if is_covered(result.passed, at) {
           is_measured(survey.readings, fault, standard.max_spacing, at)
+        }
+      }
+    }
+  }
+
+  // The list has all the unmeasured track and no more, though twist may be missing elsewhere too.
+  claim if succeeds {
+    every fault: Fault {
+      every at: Metres {
+        if fault != :twist and survey.line.stretch().covers(at) {
+          is_listed(result.unmeasured, fault, at)
+            != is_measured(survey.readings, fault, standard.max_spacing, at)
         }
       }
     }
