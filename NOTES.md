@@ -18,3 +18,26 @@
 4. No bad reading is lost: each is part of a defect that's at least as strict and as urgent.
 5. Where different faults coincide, each becomes more urgent, and no repair is put off by that.
 6. Fixing the defects that are listed for a zone lifts it, and fixing fewer doesn't.
+
+## Other rules
+- A value that's exactly on a limit is within it.
+- A stretch includes its start but not its end. The line's very end goes with the track before it.
+- A bad reading affects the track as far as the reading on each side, up to `max_spacing_m` away. A
+  bad twist affects its whole length as well.
+- Bad readings of one fault are one defect where that track overlaps, even across a short gap. Wide
+  and tight gauge are one fault, and so is twist over every length.
+- A defect's worst reading is the one in the worst band, then the largest, then the first.
+- Twist includes a transition's designed ramp. Cant between readings is interpolated, and the twist
+  is rounded up to 0.01 mm.
+- A run of cant that's shorter than the longest twist length is unmeasured for twist.
+- A bad value counts even if the track around it is unmeasured.
+- Each fault's unmeasured track has its own endpoints, so entries for different faults may overlap.
+- Urgency comes from the band, whatever the line's speed. A defect that allows the line's speed has a
+  deadline but no zone, and its track isn't passed.
+- A zone, or track at line speed, that's shorter than `shortest_m` takes the speed of the faster of
+  its slower neighbours. That includes track between a zone and an end of the line.
+- To lift a zone is to return all of it to the line's speed, so its list includes milder defects and
+  those whose margins reach into it.
+- A curve may run past an end of the line, but a reading may not. Two readings at one position are
+  refused, and so is a line that's faster than the first band.
+- Positions and lengths go up to 10,000 km, and measurements and limits up to 100 m.
