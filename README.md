@@ -51,7 +51,8 @@ and right are as seen when facing higher positions.
 **The line** has its ends, speed, nominal gauge, measuring chord and curves. A curve's ends include
 its transitions, and its `cant_mm` is how far the outer rail is raised. Cant, widening and
 transitions may be left out. For a compound or reverse curve, overlap two curves by exactly the
-transition that they share.
+transition that they share. If a survey starts or ends in a curve, give the curve's real ends, since
+all other track is taken to be straight.
 
 **The standard** holds the operator's tables.
 
