@@ -5,7 +5,7 @@ import ./defects { find_defects }
 import ./design { Line }
 import ./repairs { Repair, plan_repairs }
 import ./standard { Fault, Standard }
-import ./stretch { Stretch, is_covered }
+import ./stretch { Stretch, is_covered, is_in_one_part, never_touch }
 import ./survey { Survey }
 import ./units { Metres, Position, Speed }
 import ./zones { Zone, never_overlap, plan_zones, protect }
@@ -22,6 +22,7 @@ pub type Assessment {
   claim never_overlap(@zones)
   claim every zone in @zones { zone.speed < @line.speed }
   claim every repair in @repairs { protect(@zones, repair.defect, @line) }
+  claim never_touch(@passed)
   // Track is passed exactly where it has no defect, no restriction and no gap in its measurements.
   claim every at: Metres {
     is_covered(@passed, at)
@@ -82,6 +83,7 @@ fn passed_track(
   zones: [Zone],
   gaps: [Unmeasured],
 ) -> List<Stretch> {
+  claim never_touch(result)
   claim every at: Metres {
     is_covered(result, at)
       == (line.covers(at)
@@ -98,8 +100,20 @@ fn passed_track(
 
 // Returns true if the whole line is passed.
 pub fn Assessment.is_passed(self) -> Bool {
-  claim if result {
-    every at: Metres { is_covered(@passed, at) == @line.stretch().covers(at) }
+  spec line = @line.stretch()
+  spec is_all_passed = every at: Metres { is_covered(@passed, at) == line.covers(at) }
+
+  claim result == is_all_passed
+
+  prove if is_all_passed { @passed == [line] } by {
+    is_in_one_part(line, @passed)
+    prove every part in @passed {
+      is_covered(@passed, part.from) and is_covered(@passed, part.to - 0.001)
+    }
+
+    prove every part in @passed { line.contains(part) }
+    prove @passed[0] == line
+    prove @passed[@passed.size - 1] == line
   }
 
   @passed == [@line.stretch()]
@@ -112,11 +126,26 @@ pub type Clearance =
 
 // Returns the speed that applies at a position. The line's very end goes with the track before it.
 pub fn Assessment.clearance_at(self, position: Position) -> Clearance {
+  spec spot = if position == @line.to { position - 0.001 } else { position }
+
+  claim (result is :off_the_line) == not @line.from <= position <= @line.to
+
+  // It's never called measured where any fault is listed as unmeasured.
+  claim if result is not :off_the_line {
+    (result is :unmeasured(_)) == any entry in @unmeasured { entry.stretch.covers(spot) }
+  }
+
+  // The speed is that of the zone that it's in, or else the line's.
+  claim if result is :measured(speed) | :unmeasured(speed) {
+    (every zone in @zones {
+      if zone.stretch.covers(spot) { speed == zone.speed }
+    }) and (speed == @line.speed or any zone in @zones { zone.stretch.covers(spot) })
+  }
+
+  // No tram is cleared to go faster than the line or a defect allows.
   claim if result is :measured(speed) | :unmeasured(speed) {
     speed <= @line.speed and every repair in @repairs {
-      if repair.defect.stretch.covers(position) and position < @line.to {
-        speed <= repair.defect.grade.speed
-      }
+      if repair.defect.stretch.covers(spot) { speed <= repair.defect.grade.speed }
     }
   }
 

@@ -23,6 +23,26 @@ pub spec fn is_covered(stretches: [Stretch], at: Metres) -> Bool {
   any stretch in stretches { stretch.covers(at) }
 }
 
+// The stretches are in order, with some track between each and the next.
+pub spec fn never_touch(stretches: [Stretch]) -> Bool {
+  every later in 0..stretches.size {
+    every earlier in 0..later { stretches[earlier].to < stretches[later].from }
+  }
+}
+
+// Track that's covered from end to end, by parts that never touch, is all in one of them.
+pub proof fn is_in_one_part(whole: Stretch, parts: [Stretch]) {
+  require never_touch(parts)
+  require every at: Metres {
+    if whole.covers(at) { is_covered(parts, at) }
+  }
+
+  claim any part in parts { part.contains(whole) }
+
+  prove is_covered(parts, whole.from)
+  prove every part in parts { not is_covered(parts, part.to) }
+}
+
 // Returns the parts of this stretch that none of `others` covers. Those may overlap, and be in any
 // order.
 pub fn Stretch.without(self, others: [Stretch]) -> List<Stretch> {
@@ -30,8 +50,8 @@ pub fn Stretch.without(self, others: [Stretch]) -> List<Stretch> {
     is_covered(result, at) == (@covers(at) and not is_covered(others, at))
   }
 
-  // The parts are in order and don't touch, so each one is as long as it can be.
-  claim every i in 1..result.size { result[i - 1].to < result[i].from }
+  // Each part is as long as it can be.
+  claim never_touch(result)
 
   in_order = others.sorted_by(other => other.from)
   var parts = List<Stretch>(), reached = @from
