@@ -1,6 +1,6 @@
 // The library's entry point, which judges a survey by the operator's standard.
 import time
-import ./coverage { Unmeasured, is_listed, is_measured, unmeasured }
+import ./coverage { Unmeasured, is_listed, is_measured, is_unmeasured, is_whole_gap, unmeasured }
 import ./defects { find_defects }
 import ./design { Line }
 import ./repairs { Repair, plan_repairs }
@@ -45,22 +45,25 @@ pub fn assess(survey: Survey, standard: Standard) -> Assessment {
   claim if succeeds {
     every fault: Fault {
       every at: Metres {
-        if is_covered(result.passed, at) {
-          is_measured(survey.readings, fault, standard.max_spacing, at)
-        }
+        if is_covered(result.passed, at) { is_measured(survey, standard, fault, at) }
       }
     }
   }
 
-  // The list has all the unmeasured track and no more, though twist may be missing elsewhere too.
+  // The list has all the unmeasured track and no more.
   claim if succeeds {
     every fault: Fault {
       every at: Metres {
-        if fault != :twist and survey.line.stretch().covers(at) {
-          is_listed(result.unmeasured, fault, at)
-            != is_measured(survey.readings, fault, standard.max_spacing, at)
-        }
+        is_listed(result.unmeasured, fault, at) == is_unmeasured(survey, standard, fault, at)
       }
+    }
+  }
+
+  // Each entry has the endpoints of a whole gap, for each of its faults.
+  claim if succeeds {
+    every entry in result.unmeasured {
+      not entry.faults.is_empty()
+        and every fault in entry.faults { is_whole_gap(survey, standard, fault, entry.stretch) }
     }
   }
 
