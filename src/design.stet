@@ -3,6 +3,7 @@
 // Left and right are as seen when facing higher positions. Cant is positive where the left rail is
 // higher, and versine where the track bends right, so both are positive on a right-hand curve.
 import json { Json }
+import ./standard { Fault }
 import ./stretch { Stretch }
 import ./units { Distance, Length, Measurement, Metres, Millimetres, Position, Speed }
 
@@ -59,6 +60,19 @@ pub Line is Json {
 }
 
 pub fn Line.stretch(self) -> Stretch { Stretch { from: @from, to: @to } }
+
+// Returns what a perfect track would measure. That's none for twist, which isn't read directly.
+pub fn Line.designed(self, fault: Fault, at: Position) -> Millimetres? {
+  claim (result is none) == (fault == :twist)
+
+  match fault {
+    :gauge => @gauge_at(at)
+    :cant => @cant_at(at)
+    :top => 0
+    :alignment => @versine_at(at)
+    :twist => none
+  }
+}
 
 pub fn Line.gauge_at(self, at: Position) -> Millimetres {
   var gauge: Millimetres = @gauge

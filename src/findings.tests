@@ -1,4 +1,4 @@
-import ./design { Curve }
+import ./design { Curve, Line }
 import ./fixtures {
   between, perfect, perfect_readings, sample_standard, straight_line, survey_date, survey_of,
 }
