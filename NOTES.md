@@ -26,7 +26,8 @@
   bad twist affects its whole length as well.
 - Bad readings of one fault are one defect where that track overlaps, even across a short gap. Wide
   and tight gauge are one fault, and so is twist over every length.
-- A defect's worst reading is the one in the worst band, then the largest, then the first.
+- A defect's worst reading is the one in the worst band, then the largest, then the first. Bands
+  with the same speed and urgency count as one.
 - Twist includes a transition's designed ramp. Cant between readings is interpolated, and the twist
   is rounded up to 0.01 mm.
 - A run of cant that's shorter than the longest twist length is unmeasured for twist.

@@ -71,8 +71,8 @@ fn Defect.add(edit self, finding: Finding) {
 }
 
 // The grade comes first, because wide gauge, tight gauge and each twist length have their own
-// limits.
+// limits. Then comes the larger, and then the first along the line.
 fn is_worse(finding: Finding, other: Finding) -> Bool {
   if finding.grade != other.grade { return finding.grade.stricter(other.grade) == finding.grade }
-  finding.deviation.abs() > other.deviation.abs()
+  (finding.deviation.abs(), other.at) > (other.deviation.abs(), finding.at)
 }

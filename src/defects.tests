@@ -1,4 +1,4 @@
-import ./fixtures { between, perfect_readings, sample_standard, survey_of }
+import ./fixtures { between, canted, perfect_readings, sample_standard, survey_of }
 import ./survey { Reading }
 
 fn defects_in(take readings: List<Reading>) -> List<Defect> {
@@ -37,4 +37,17 @@ test "one dip in one rail is one twist defect, over every length" {
   readings[15].cant = 15
   expect defects_in(readings).map(defect => (defect.fault, defect.stretch))
     == [(:twist, between(9.5, 20.5)), (:cant, between(14, 16))]
+}
+
+test "of two equal twists, the worst is the first, however the readings are spaced" {
+  // The twist from 1 m reaches further back than the one from 0.5 m.
+  readings = [
+    canted(0, 0),
+    canted(1, 0),
+    canted(2, 0),
+    canted(2.25, 4),
+    canted(2.5, 9),
+    canted(3.25, 9),
+  ]
+  expect defects_in(readings).map(defect => (defect.worst.at, defect.worst.deviation)) == [(0.5, 9)]
 }

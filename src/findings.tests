@@ -1,14 +1,13 @@
 import ./design { Curve, Line }
 import ./fixtures {
-  between, perfect, perfect_readings, sample_standard, straight_line, survey_date, survey_of,
+  between, canted, perfect, perfect_readings, sample_standard, straight_line, survey_date,
+  survey_of,
 }
 import ./survey { Reading }
 
 fn findings_in(take readings: List<Reading>, fault: Fault) -> List<Finding> {
   findings(survey_of(30, readings), sample_standard(), fault)
 }
-
-fn canted(at: Position, cant: Measurement) -> Reading { Reading { ..perfect(at), cant } }
 
 test "a bad reading affects the track as far as its neighbours" {
   readings: List<Reading> = [perfect(4.75), Reading { ..perfect(5), gauge: 1452 }, perfect(5.5)]

@@ -7,7 +7,7 @@ import ./findings { Finding }
 import ./standard { Band, Fault, Grade, Limits, RepairDays, Standard, ZoneRules }
 import ./stretch { Stretch }
 import ./survey { Reading, Survey }
-import ./units { Allowance, Metres, Position }
+import ./units { Allowance, Measurement, Metres, Position }
 
 pub fn between(from: Position, to: Position) -> Stretch { Stretch { from, to } }
 
@@ -53,6 +53,8 @@ pub fn straight_line(to: Position) -> Line {
 }
 
 pub fn perfect(at: Position) -> Reading { Reading { at, gauge: 1435, cant: 0, top: 0, versine: 0 } }
+
+pub fn canted(at: Position, cant: Measurement) -> Reading { Reading { ..perfect(at), cant } }
 
 // Returns a perfect reading at every metre from 0 to `last`, so that each index is a position.
 pub fn perfect_readings(last: Int) -> List<Reading> {
