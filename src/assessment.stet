@@ -152,7 +152,7 @@ pub fn Assessment.clearance_at(self, position: Position) -> Clearance {
     }
   }
 
-  at: Metres = if position == @line.to { position - 0.001 } else { position }
+  at = @line.track_at(position)
   if not @line.stretch().covers(at) { return :off_the_line }
 
   speed = @zones.first_where(zone => zone.stretch.covers(at))?.speed else @line.speed

@@ -61,6 +61,12 @@ pub Line is Json {
 
 pub fn Line.stretch(self) -> Stretch { Stretch { from: @from, to: @to } }
 
+// Returns the start of the millimetre of track that a position goes with. That's the position
+// itself, except that the line's very end goes with the track before it.
+pub fn Line.track_at(self, position: Position) -> Metres {
+  if position == @to { position - 0.001 } else { position }
+}
+
 // Returns what a perfect track would measure. That's none for twist, which isn't read directly.
 pub fn Line.designed(self, fault: Fault, at: Position) -> Millimetres? {
   claim (result is none) == (fault == :twist)
@@ -76,12 +82,12 @@ pub fn Line.designed(self, fault: Fault, at: Position) -> Millimetres? {
 
 pub fn Line.gauge_at(self, at: Position) -> Millimetres {
   var gauge: Millimetres = @gauge
-  for curve in @curves_between(at, at) { gauge += curve.share_of(curve.widening, at) }
+  for curve in @curves_at(at) { gauge += curve.share_of(curve.widening, at) }
   gauge
 }
 
 pub fn Line.cant_at(self, at: Position) -> Millimetres {
-  @curves_between(at, at).sum(curve => curve.share_of(curve.cant, at) * curve.direction.sign)
+  @curves_at(at).sum(curve => curve.share_of(curve.cant, at) * curve.direction.sign)
 }
 
 // Returns how far the middle of a chord is from the rail. A chord feels a curve before its middle
@@ -100,6 +106,8 @@ pub fn Line.versine_at(self, at: Position) -> Millimetres {
   Millimetres.from_float(metres * 1000.0, :half_even)
     else panic("a versine is shorter than its chord")
 }
+
+fn Line.curves_at(self, at: Position) -> [Curve] { @curves_between(@track_at(at), @track_at(at)) }
 
 fn Line.curves_between(self, from: Metres, to: Metres) -> [Curve] {
   ahead = @curves[@curves.partition_point(curve => curve.to <= from)..]

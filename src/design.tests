@@ -93,3 +93,11 @@ test "a design that can't be built is refused" {
   )
   expect refusal<Line>(written.replace(right, wrong)).contains(reason)
 }
+
+test "the line's very end has the design of the track before it" {
+  ending_in_curve = Line { ..line_with([Curve { ..left_hand, widening: 6 }]), to: 200 }
+  expect ending_in_curve.cant_at(200) == -40 and ending_in_curve.gauge_at(200) == 1441
+
+  ending_at_curve = Line { ..line_with([Curve { ..right_hand, transition_in: 0 }]), to: 100 }
+  expect ending_at_curve.cant_at(100) == 0 and ending_at_curve.gauge_at(100) == 1435
+}
