@@ -140,15 +140,18 @@ fn Curve.curvature_under_chord(self, at: Position, half_chord: F64) -> F64 {
 
 // Takes a curvature that rises from 0 to 1 over `length`, and returns how much of it is felt by a
 // chord whose middle is `along` from the start of the rise.
+//
+// The chord feels the ramp itself, with its two corners rounded off. Working from the track's
+// sideways offsets instead would lose all precision on a ramp that's far longer than the chord.
 fn ramp_under_chord(along: F64, length: F64, half_chord: F64) -> F64 {
-  if along - half_chord >= length { return 1.0 }
-  ends = ramp_offset(along - half_chord, length) + ramp_offset(along + half_chord, length)
-  (ends - 2.0 * ramp_offset(along, length)) / half_chord.powi(2)
+  if length == 0.0 {
+    across = overhang(along, half_chord).powi(2) / 2.0
+    return if along < 0.0 { across } else { 1.0 - across }
+  }
+
+  corners = overhang(along, half_chord).powi(3) - overhang(along - length, half_chord).powi(3)
+  (along.clamp(0.0, length) + corners * half_chord / 6.0) / length
 }
 
-// How far such a ramp has taken the track sideways, which is its curvature integrated twice.
-fn ramp_offset(along: F64, length: F64) -> F64 {
-  if along <= 0.0 { return 0.0 }
-  if along < length { return along.powi(3) / (6.0 * length) }
-  (along - length / 2.0).powi(2) / 2.0 + length.powi(2) / 24.0
-}
+// Returns the share of a half chord that reaches past a point this far from the chord's middle.
+fn overhang(distance: F64, half_chord: F64) -> F64 { max(1.0 - distance.abs() / half_chord, 0.0) }

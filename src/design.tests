@@ -101,3 +101,18 @@ test "the line's very end has the design of the track before it" {
   ending_at_curve = Line { ..line_with([Curve { ..right_hand, transition_in: 0 }]), to: 100 }
   expect ending_at_curve.cant_at(100) == 0 and ending_at_curve.gauge_at(100) == 1435
 }
+
+test "the shortest chord has the right versine on the longest transition" {
+  curve = Curve {
+    from: 0,
+    to: 10_000_000,
+    direction: :right,
+    radius: 0.001,
+    transition_in: 10_000_000,
+  }
+
+  line = Line { from: 0, to: curve.to, speed: 50, gauge: 1435, chord: 0.001, curves: [curve] }
+  for metres_left in 1..100 {
+    expect line.versine_at(curve.to - Metres(metres_left)) == 0.13
+  }
+}
