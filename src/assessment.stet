@@ -1,7 +1,7 @@
 // The library's entry point, which judges a survey by the operator's standard.
 import time
 import ./coverage { Unmeasured, is_listed, is_measured, is_unmeasured, is_whole_gap, unmeasured }
-import ./defects { find_defects }
+import ./defects { Defect, are_defects_of, find_defects, is_in_order }
 import ./design { Line }
 import ./repairs { Repair, plan_repairs }
 import ./standard { Fault, Standard }
@@ -32,6 +32,8 @@ pub type Assessment {
         and not (any entry in @unmeasured { entry.stretch.covers(at) }))
   }
 
+pub spec fn Assessment.defects(self) -> [Defect] { @repairs.map(repair => repair.defect) }
+
 pub data LineTooFast { line_speed: Speed, top_speed: Speed }
 
 pub LineTooFast is Shown {
@@ -41,6 +43,13 @@ pub LineTooFast is Shown {
 }
 
 pub fn assess(survey: Survey, standard: Standard) -> Assessment {
+  claim if succeeds { result.line == survey.line and result.date == survey.date }
+
+  // Every bad reading is in a defect that's as strict as it needs, and no defect is made up.
+  claim if succeeds {
+    are_defects_of(result.defects(), survey, standard) and is_in_order(result.defects())
+  }
+
   // Whatever the readings say, track is never passed unless it was measured for every fault.
   claim if succeeds {
     every fault: Fault {
@@ -74,6 +83,7 @@ pub fn assess(survey: Survey, standard: Standard) -> Assessment {
 
   defects = find_defects(survey, standard)
   repairs = plan_repairs(defects, standard.repair_days, survey.date)
+  prove repairs.map(repair => repair.defect) == defects
   zones = plan_zones(line, defects, standard.zones)
   gaps = unmeasured(survey, standard)
   passed = passed_track(line.stretch(), repairs, zones, gaps)

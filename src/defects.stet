@@ -1,8 +1,10 @@
 // Joins consecutive bad readings into distinct defects.
+import ./evidence { Observation, affects, is_bad, is_faulty, shows }
 import ./findings { Finding, findings }
 import ./standard { Fault, Grade, Standard }
 import ./stretch { Stretch }
 import ./survey { Survey }
+import ./units { Metres }
 
 pub data Defect {
   fault: Fault,
@@ -17,31 +19,136 @@ pub spec fn is_in_order(defects: [Defect]) -> Bool {
   }
 }
 
+// Says that these are just the defects that the survey shows.
+pub spec fn are_defects_of(defects: [Defect], survey: Survey, standard: Standard) -> Bool {
+  (every seen: Observation {
+    if is_bad(survey, standard, seen) { is_answered(defects, survey, standard, seen) }
+  })
+    and (every defect in defects { defect.is_real(survey, standard) })
+    and are_distinct(defects)
+}
+
+// Says that one defect of this bad reading's fault covers all the track that it affects, and is at
+// least as strict and as urgent as the tables ask.
+pub spec fn is_answered(
+  defects: [Defect],
+  survey: Survey,
+  standard: Standard,
+  seen: Observation,
+) -> Bool {
+  any defect in defects { defect.answers(survey, standard, seen) }
+}
+
+pub spec fn Defect.answers(self, survey: Survey, standard: Standard, seen: Observation) -> Bool {
+  @fault == seen.check.fault()
+    and shows(survey, standard, seen)
+    and standard.grade(seen.check, seen.deviation) is some(grade)
+    and @grade.is_as_strict_as(grade)
+    and every at: Metres {
+      if affects(survey, standard, seen, at) { @stretch.covers(at) }
+    }
+}
+
+// Says that its worst reading is a real one that gives it its grade, and that all of its track is
+// affected by bad readings of its fault.
+pub spec fn Defect.is_real(self, survey: Survey, standard: Standard) -> Bool {
+  @worst.is_real(survey, standard)
+    and @worst.check.fault() == @fault
+    and @worst.grade == @grade
+    and @stretch.contains(@worst.stretch)
+    and every at: Metres {
+      if @stretch.covers(at) { is_faulty(survey, standard, @fault, at) }
+    }
+}
+
+// Says that no track is in two defects of one fault.
+pub spec fn are_distinct(defects: [Defect]) -> Bool {
+  every i, one in defects {
+    every j, other in defects {
+      i == j or one.fault != other.fault or not one.stretch.overlaps(other.stretch)
+    }
+  }
+}
+
 pub fn find_defects(survey: Survey, standard: Standard) -> List<Defect> {
   claim is_in_order(result)
+  claim are_defects_of(result, survey, standard)
 
   var defects = List<Defect>()
-  for fault in Fault.all {
-    defects.append(join(fault, findings(survey, standard, fault)))
+  for index, fault in Fault.all {
+    invariant every seen: Observation {
+      if Int(seen.check.fault()) < index and is_bad(survey, standard, seen) {
+        is_answered(defects, survey, standard, seen)
+      }
+    }
+
+    invariant every defect in defects {
+      Int(defect.fault) < index and defect.is_real(survey, standard)
+    }
+
+    invariant are_distinct(defects)
+
+    defects.append(defects_of(survey, standard, fault))
   }
 
   defects.sort_by(defect => defect.stretch.from)
   defects
 }
 
+fn defects_of(survey: Survey, standard: Standard, fault: Fault) -> List<Defect> {
+  claim every seen: Observation {
+    if seen.check.fault() == fault and is_bad(survey, standard, seen) {
+      is_answered(result, survey, standard, seen)
+    }
+  }
+
+  claim every defect in result { defect.fault == fault and defect.is_real(survey, standard) }
+  claim are_distinct(result)
+
+  found = findings(survey, standard, fault)
+  prove every finding in found { standard.has_grade(finding.grade) }
+  prove every finding in found {
+    every at: Metres {
+      if finding.stretch.covers(at) { is_faulty(survey, standard, fault, at) }
+    }
+  }
+
+  join(fault, found)
+}
+
 spec fn Defect.includes(self, finding: Finding) -> Bool {
   @stretch.contains(finding.stretch) and @grade.is_as_strict_as(finding.grade)
+}
+
+spec fn Defect.is_made_of(self, found: [Finding]) -> Bool {
+  found.has(@worst)
+    and @worst.grade == @grade
+    and @stretch.contains(@worst.stretch)
+    and every at: Metres {
+      if @stretch.covers(at) {
+        any finding in found { finding.stretch.covers(at) }
+      }
+    }
 }
 
 // Joins the findings of one fault wherever they overlap. Those on either side of a good reading
 // only touch, and so stay apart.
 fn join(fault: Fault, take found: List<Finding>) -> List<Defect> {
-  // No finding is lost or softened, and no track is in two of these defects.
+  proved require every one in found {
+    every other in found {
+      one.grade.is_as_strict_as(other.grade) or other.grade.is_as_strict_as(one.grade)
+    }
+  }
+
+  // No finding is lost or softened, nothing is added, and no track is in two of these defects.
   claim every finding in old found {
     any defect in result { defect.includes(finding) }
   }
 
-  claim every i in 1..result.size { result[i - 1].stretch.to <= result[i].stretch.from }
+  claim every defect in result { defect.fault == fault and defect.is_made_of(old found) }
+  claim every later in 0..result.size {
+    every earlier in 0..later { result[earlier].stretch.to <= result[later].stretch.from }
+  }
 
   found.sort_by(finding => finding.stretch.from)
   var defects = List<Defect>()
@@ -50,6 +157,7 @@ fn join(fault: Fault, take found: List<Finding>) -> List<Defect> {
       any defect in defects { defect.includes(done) }
     }
 
+    invariant every defect in defects { defect.fault == fault and defect.is_made_of(found) }
     invariant if defects.last() is some(last) {
       every later in found[index..] { last.stretch.from <= later.stretch.from }
     }

@@ -31,6 +31,15 @@ pub spec fn is_bad(survey: Survey, standard: Standard, seen: Observation) -> Boo
   shows(survey, standard, seen) and standard.grade(seen.check, seen.deviation) is not none
 }
 
+// Says that a bad reading of this fault affects this position.
+pub spec fn is_faulty(survey: Survey, standard: Standard, fault: Fault, at: Metres) -> Bool {
+  any seen: Observation {
+    seen.check.fault() == fault
+      and is_bad(survey, standard, seen)
+      and affects(survey, standard, seen, at)
+  }
+}
+
 // Says that the cant at a position is `rise` above `start`. It was either read there, or is
 // interpolated between two consecutive values that are close enough together.
 pub spec fn rises(

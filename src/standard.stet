@@ -150,6 +150,11 @@ fn Band.can_follow(self, better: Band) -> Bool {
 // The tables say nothing about running faster than this.
 pub fn Standard.top_speed(self) -> Speed { @bands[0].speed }
 
+pub spec fn Standard.has_grade(self, grade: Grade) -> Bool {
+  grade == Grade { speed: 0, urgency: :immediate }
+    or any band in @bands { band.speed == grade.speed and band.urgency == grade.urgency }
+}
+
 // Returns none if the deviation is within tolerance. Beyond the last band, the track is closed.
 pub fn Standard.grade(self, check: Check, deviation: Millimetres) -> Grade? {
   require if check is :twist(index) { index < @twist_lengths.size }
