@@ -3,7 +3,7 @@ import time
 import ./coverage { Unmeasured, is_listed, is_measured, is_unmeasured, is_whole_gap, unmeasured }
 import ./defects { Defect, are_defects_of, find_defects, is_in_order }
 import ./design { Line }
-import ./repairs { Repair, plan_repairs }
+import ./repairs { Repair, are_repairs_for, plan_repairs }
 import ./standard { Fault, Standard }
 import ./stretch { Stretch, is_covered, is_in_one_part, never_touch }
 import ./survey { Survey }
@@ -43,11 +43,20 @@ pub LineTooFast is Shown {
 }
 
 pub fn assess(survey: Survey, standard: Standard) -> Assessment {
+  // It refuses only a line that's too fast for the tables, or a date at the end of the calendar.
+  claim (fails LineTooFast) == (survey.line.speed > standard.bands[0].speed)
+  claim succeeds or fails LineTooFast or survey.date.plus_days(standard.repair_days.routine) is none
+
   claim if succeeds { result.line == survey.line and result.date == survey.date }
 
   // Every bad reading is in a defect that's as strict as it needs, and no defect is made up.
   claim if succeeds {
     are_defects_of(result.defects(), survey, standard) and is_in_order(result.defects())
+  }
+
+  // Coinciding faults name each other and become more urgent, and each deadline is the table's.
+  claim if succeeds {
+    are_repairs_for(result.repairs, result.defects(), standard.repair_days, survey.date)
   }
 
   // Whatever the readings say, track is never passed unless it was measured for every fault.

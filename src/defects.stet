@@ -19,6 +19,11 @@ pub spec fn is_in_order(defects: [Defect]) -> Bool {
   }
 }
 
+// Says that these indexes of defects are in order, with none repeated.
+pub spec fn is_ascending(indexes: [Size]) -> Bool {
+  every i in 1..indexes.size { indexes[i - 1] < indexes[i] }
+}
+
 // Says that these are just the defects that the survey shows.
 pub spec fn are_defects_of(defects: [Defect], survey: Survey, standard: Standard) -> Bool {
   (every seen: Observation {

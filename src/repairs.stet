@@ -1,6 +1,6 @@
 // Decides how urgent each defect is, and by when it has to be repaired.
 import time
-import ./defects { Defect, is_in_order }
+import ./defects { Defect, is_ascending, is_in_order }
 import ./standard { RepairDays, Urgency }
 
 pub data Repair {
@@ -24,10 +24,9 @@ pub spec fn coincide(one: Defect, other: Defect) -> Bool {
 pub fn plan_repairs(defects: [Defect], days: RepairDays, surveyed: time.Date) -> List<Repair> {
   proved require is_in_order(defects)
 
-  claim if succeeds {
-    result.size == defects.size
-      and every i in 0..defects.size { is_repair_for(result[i], defects[i], defects) }
-      and every repair in result { days.deadline(surveyed, repair.urgency) == repair.deadline }
+  claim if succeeds { are_repairs_for(result, defects, days, surveyed) }
+  claim if fails {
+    not defects.is_empty() and surveyed.plus_days(days.routine) is none
   }
 
   partners = coincidences(defects)
@@ -35,6 +34,7 @@ pub fn plan_repairs(defects: [Defect], days: RepairDays, surveyed: time.Date) ->
   for index, defect in defects {
     invariant repairs.size == index
     invariant every i in 0..index { is_repair_for(repairs[i], defects[i], defects) }
+    invariant every repair in repairs { is_due_on_time(repair, days, surveyed) }
 
     coincides_with = partners[index]
     urgency = if coincides_with.is_empty() {
@@ -51,11 +51,37 @@ pub fn plan_repairs(defects: [Defect], days: RepairDays, surveyed: time.Date) ->
   repairs
 }
 
-// A defect goes up by one step if it coincides with any other, unless it's already at the top.
+pub spec fn are_repairs_for(
+  repairs: [Repair],
+  defects: [Defect],
+  days: RepairDays,
+  surveyed: time.Date,
+) -> Bool {
+  repairs.size == defects.size
+    and (every i in 0..defects.size { is_repair_for(repairs[i], defects[i], defects) })
+    and every repair in repairs { is_due_on_time(repair, days, surveyed) }
+}
+
+// A defect goes up by one step if it coincides with any other, unless it's already at the top. Its
+// repair names each of those once.
 pub spec fn is_repair_for(repair: Repair, defect: Defect, defects: [Defect]) -> Bool {
   steps = if any other in defects { coincide(defect, other) } { 1 } else { 0 }
   repair.defect == defect
     and repair.urgency.rank() == min(defect.grade.urgency.rank() + steps, Urgency.immediate.rank())
+    and is_ascending(repair.coincides_with)
+    and every index: Size {
+      repair.coincides_with.has(index)
+        == (index < defects.size and coincide(defect, defects[index]))
+    }
+}
+
+pub spec fn is_due_on_time(repair: Repair, days: RepairDays, surveyed: time.Date) -> Bool {
+  time.days_between(surveyed, repair.deadline) == match repair.urgency {
+    :routine => days.routine
+    :priority => days.priority
+    :urgent => days.urgent
+    :immediate => days.immediate
+  }
 }
 
 // Returns, for each defect, the indexes of those that it coincides with, in order.
@@ -63,6 +89,7 @@ fn coincidences(defects: [Defect]) -> List<List<Size>> {
   proved require is_in_order(defects)
 
   claim result.size == defects.size
+  claim every indexes in result { is_ascending(indexes) }
   claim every i in 0..defects.size {
     every j: Size {
       result[i].has(j) == (j < defects.size and coincide(defects[i], defects[j]))
@@ -98,7 +125,7 @@ spec fn has_pairs_before(
   later: Int,
 ) -> Bool {
   partners.size == defects.size and every i in 0..defects.size {
-    every j: Size {
+    is_ascending(partners[i]) and every j: Size {
       partners[i].has(j)
         == (j < defects.size
           and coincide(defects[i], defects[j])
