@@ -150,6 +150,10 @@ fn Band.can_follow(self, better: Band) -> Bool {
 // The tables say nothing about running faster than this.
 pub fn Standard.top_speed(self) -> Speed { @bands[0].speed }
 
+pub spec fn Standard.has_check(self, check: Check) -> Bool {
+  if check is :twist(index) { index < @twist_lengths.size } else { true }
+}
+
 pub spec fn Standard.has_grade(self, grade: Grade) -> Bool {
   grade == Grade { speed: 0, urgency: :immediate }
     or any band in @bands { band.speed == grade.speed and band.urgency == grade.urgency }

@@ -60,6 +60,15 @@ pub SurveyError is Shown {
 // The readings may be in any order, since a line can be measured from either end.
 pub fn Survey.new(take line: Line, date: time.Date, take readings: List<Reading>) -> Survey {
   claim if succeeds { is_permutation(result.readings, old readings) }
+  claim if succeeds { result.line == old line and result.date == date }
+
+  // It refuses only a reading that's off the line, or a second one at the same position.
+  claim if fails {
+    any reading in old readings {
+      not (old line).from <= reading.at <= (old line).to
+        or (old readings).count(other => other.at == reading.at) > 1
+    }
+  }
 
   readings.sort_by(reading => reading.at)
   for index, reading in readings {

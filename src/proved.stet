@@ -1,0 +1,132 @@
+// The harm that an assessment must never do. Each of these leads from the readings to what a driver
+// or an engineer is told.
+import time
+import ./assessment { Clearance, assess }
+import ./evidence { Observation, affects, is_bad, is_faulty, shows }
+import ./standard { Check, Fault, Standard }
+import ./stretch { is_covered }
+import ./survey { Reading, Survey }
+import ./units { Metres, Millimetres, Position }
+
+// Says that the track is closed, or that the tables allow this deviation at this speed or more.
+pub spec fn is_safe(
+  clearance: Clearance,
+  standard: Standard,
+  check: Check,
+  deviation: Millimetres,
+) -> Bool {
+  standard.has_check(check)
+    and clearance is :measured(speed) | :unmeasured(speed)
+    and (speed == 0
+      or any band in standard.bands { speed <= band.speed and band.limits.allow(check, deviation) })
+}
+
+// No tram is cleared to run faster than the tables allow, anywhere that a deviation affects.
+pub proof fn never_too_fast(
+  survey: Survey,
+  standard: Standard,
+  seen: Observation,
+  position: Position,
+) {
+  require shows(survey, standard, seen)
+  require affects(survey, standard, seen, survey.line.track_at(position))
+
+  claim if assess(survey, standard) returns assessment {
+    is_safe(assessment.clearance_at(position), standard, seen.check, seen.deviation)
+  }
+}
+
+// That includes the very spot where a value was read. This claim and the next use none of
+// evidence.stet's words, so they would expose a slip in those.
+pub proof fn never_too_fast_at_a_reading(
+  survey: Survey,
+  standard: Standard,
+  reading: Reading,
+  check: Check,
+  deviation: Millimetres,
+) {
+  require survey.readings.has(reading)
+  require survey.line.designed(check.fault(), reading.at) is some(designed) and match check {
+    :gauge => reading.gauge is some(gauge) and deviation == gauge - designed
+    :cant => reading.cant is some(cant) and deviation == cant - designed
+    :top => reading.top is some(top) and deviation == top
+    :alignment => reading.versine is some(versine) and deviation == versine - designed
+    :twist(_) => false
+  }
+
+  claim if assess(survey, standard) returns assessment {
+    is_safe(assessment.clearance_at(reading.at), standard, check, deviation)
+  }
+
+  never_too_fast(
+    survey,
+    standard,
+    Observation { check, origin: reading.at, offset: 0, deviation },
+    reading.at,
+  )
+}
+
+// It includes all the track between two readings that are a twist length apart.
+pub proof fn never_too_fast_on_a_twist(
+  survey: Survey,
+  standard: Standard,
+  behind: Reading,
+  ahead: Reading,
+  length_index: Size,
+  twist: Millimetres,
+  position: Position,
+) {
+  require survey.readings.has(behind), survey.readings.has(ahead)
+  require standard.twist_lengths.get(length_index) is some(length)
+    and length == ahead.at - behind.at
+  require behind.cant is some(first) and ahead.cant is some(last) and twist == last - first
+  require behind.at <= position <= ahead.at
+
+  claim if assess(survey, standard) returns assessment {
+    is_safe(assessment.clearance_at(position), standard, :twist(length_index), twist)
+  }
+
+  seen = Observation {
+    check: :twist(length_index),
+    origin: behind.at,
+    offset: ahead.at - behind.at,
+    deviation: twist,
+  }
+
+  never_too_fast(survey, standard, seen, position)
+}
+
+// Track is never passed if it's affected by a deviation that's out of tolerance.
+pub proof fn bad_track_is_never_passed(
+  survey: Survey,
+  standard: Standard,
+  seen: Observation,
+  at: Metres,
+) {
+  require shows(survey, standard, seen), affects(survey, standard, seen, at)
+  require not standard.tolerances.allow(seen.check, seen.deviation)
+
+  claim if assess(survey, standard) returns assessment {
+    not is_covered(assessment.passed, at) and not assessment.is_passed()
+  }
+}
+
+// A bad reading's repair is never due later than its band allows, or than the next urgency up
+// allows if a different fault affects the same track.
+pub proof fn no_repair_is_late(survey: Survey, standard: Standard, seen: Observation, at: Metres) {
+  require shows(survey, standard, seen), affects(survey, standard, seen, at)
+
+  spec fault = seen.check.fault()
+  spec coincides = any other: Fault { other != fault and is_faulty(survey, standard, other, at) }
+
+  claim if assess(survey, standard) returns assessment
+      and standard.grade(seen.check, seen.deviation) is some(grade) {
+    days =
+      standard.repair_days.allowed(if coincides { grade.urgency.raised() } else { grade.urgency })
+    any repair in assessment.repairs {
+      repair.defect.fault == fault
+        and repair.defect.stretch.covers(at)
+        and time.days_between(survey.date, repair.deadline) <= days
+    }
+  }
+}
