@@ -11,6 +11,33 @@ pub spec fn are_apart(limits: [Limit]) -> Bool {
   }
 }
 
+// Each limit starts where the one before it ends.
+pub spec fn has_no_holes(limits: [Limit]) -> Bool {
+  every i in 1..limits.size { limits[i - 1].stretch.to == limits[i].stretch.from }
+}
+
+pub spec fn Limit.touches(self, other: Limit) -> Bool {
+  @stretch.to == other.stretch.from or other.stretch.to == @stretch.from
+}
+
+// The speed changes wherever two limits meet.
+pub spec fn are_joined(limits: [Limit]) -> Bool {
+  every one in limits {
+    every other in limits {
+      if one.touches(other) { one.speed != other.speed }
+    }
+  }
+}
+
+pub spec fn is_profile(limits: [Limit]) -> Bool {
+  are_apart(limits) and has_no_holes(limits) and are_joined(limits)
+}
+
+// It gives all of the part's track the part's speed.
+pub spec fn Limit.includes(self, part: Limit) -> Bool {
+  @speed == part.speed and @stretch.contains(part.stretch)
+}
+
 // Some limit keeps trams at this position to this speed or less.
 pub spec fn is_held_to(limits: [Limit], at: Metres, speed: Int) -> Bool {
   any limit in limits { limit.stretch.covers(at) and limit.speed <= speed }
@@ -21,7 +48,7 @@ pub spec fn is_held_to(limits: [Limit], at: Metres, speed: Int) -> Bool {
 pub fn strictest(line: Limit, demands: [Limit]) -> List<Limit> {
   require demands.all(demand => line.stretch.contains(demand.stretch))
 
-  claim are_apart(result)
+  claim is_profile(result)
   claim every at: Metres {
     every speed: Int {
       is_held_to(result, at, speed)
@@ -57,7 +84,7 @@ spec fn lines_up(pieces: [Limit], demands: [Limit]) -> Bool {
 fn cut_at_ends(line: Limit, demands: [Limit]) -> List<Limit> {
   proved require demands.all(demand => line.stretch.contains(demand.stretch))
 
-  claim are_apart(result) and lines_up(result, demands)
+  claim are_apart(result) and has_no_holes(result) and lines_up(result, demands)
   claim every at: Metres {
     every speed: Int {
       is_held_to(result, at, speed) == (line.stretch.covers(at) and line.speed <= speed)
@@ -81,6 +108,7 @@ fn cut_at_ends(line: Limit, demands: [Limit]) -> List<Limit> {
     invariant line.stretch.from <= reached <= line.stretch.to
     invariant every done in cuts[..index] { done <= reached }
     invariant every piece in pieces { piece.stretch.to <= reached }
+    invariant if pieces.last() is some(last) { last.stretch.to == reached }
     invariant every at: Metres {
       every speed: Int {
         is_held_to(pieces, at, speed) == (line.stretch.from <= at < reached and line.speed <= speed)
@@ -132,17 +160,65 @@ pub fn overlapping(limits: [Limit], stretch: Stretch) -> (Size, Size) {
 // pieces go first, each into the faster of its slower neighbours, so that little speed is lost and
 // the result is the same from either end of the line.
 pub fn merge_short(profile: [Limit], shortest: Distance) -> List<Limit> {
-  proved require are_apart(profile)
+  proved require is_profile(profile)
 
-  claim are_apart(result)
+  claim is_profile(result)
   claim is_no_faster(result, profile)
+  claim is_grown_from(result, profile, shortest)
+
+  // No piece is left that could be merged.
+  claim every piece in result { is_settled(piece, result, shortest) }
 
   var merged = copy profile
-  for speed in reverse Set.of(profile.map(piece => piece.speed)).keys().sorted() {
-    merged = join_equal(slow_short(merged, speed, shortest))
+  speeds = Set.of(profile.map(piece => piece.speed)).keys().sorted()
+  prove every piece in profile { speeds.has(piece.speed) }
+  for index, speed in reverse speeds {
+    invariant is_profile(merged) and is_no_faster(merged, profile)
+    invariant is_grown_from(merged, profile, shortest)
+    invariant every piece in merged {
+      speeds[..index].has(piece.speed) or is_settled(piece, merged, shortest)
+    }
+
+    merged = merge_speed(merged, speed, shortest)
+    prove every piece in merged { speeds.has(piece.speed) }
+    prove every other in speeds { other >= speed or speeds[..index].has(other) }
   }
 
   merged
+}
+
+// Says that each long piece has kept its speed, and that each speed has spread from a piece that
+// had it before.
+pub spec fn is_grown_from(after: [Limit], before: [Limit], shortest: Distance) -> Bool {
+  (every part in before {
+    part.stretch.length() < shortest or any piece in after { piece.includes(part) }
+  })
+    and every piece in after {
+      any part in before { piece.includes(part) }
+    }
+}
+
+// Says that a piece is long enough, or has no slower neighbour to merge into.
+pub spec fn is_settled(piece: Limit, profile: [Limit], shortest: Distance) -> Bool {
+  piece.stretch.length() >= shortest or every other in profile {
+    if other.touches(piece) { other.speed >= piece.speed }
+  }
+}
+
+fn merge_speed(profile: [Limit], speed: Speed, shortest: Distance) -> List<Limit> {
+  proved require is_profile(profile)
+
+  claim is_profile(result) and is_no_faster(result, profile)
+  claim is_grown_from(result, profile, shortest)
+  claim every piece in result {
+    is_settled(piece, result, shortest)
+      or piece.speed < speed
+      or (piece.speed > speed and any part in profile {
+        part.speed == piece.speed and not is_settled(part, profile, shortest)
+      })
+  }
+
+  join_equal(slow_short(profile, speed, shortest))
 }
 
 pub spec fn is_no_faster(after: [Limit], before: [Limit]) -> Bool {
@@ -155,15 +231,24 @@ pub spec fn is_no_faster(after: [Limit], before: [Limit]) -> Bool {
 
 // Gives each short piece of this speed the speed of a slower neighbour, if it has one.
 fn slow_short(profile: [Limit], speed: Speed, shortest: Distance) -> List<Limit> {
+  proved require is_profile(profile)
+
   claim result.size == profile.size
-  claim every i, piece in profile {
-    result[i].stretch == piece.stretch and result[i].speed <= piece.speed
-  }
+  claim every i, piece in profile { is_slowed(result[i], piece, profile, speed, shortest) }
 
   var slowed = copy profile
   for index, piece in profile {
+    invariant slowed.size == profile.size
+    invariant every i in 0..index { is_slowed(slowed[i], profile[i], profile, speed, shortest) }
+    invariant every i in index..profile.size { slowed[i] == profile[i] }
+
     if piece.speed != speed or piece.stretch.length() >= shortest { continue }
     nearby = profile[max(index - 1, 0)..min(index + 2, profile.size)]
+    prove every i, other in profile { other.touches(piece) == (i == index - 1 or i == index + 1) }
+    prove every other in profile {
+      if other.touches(piece) { nearby.has(other) }
+    }
+
     slower = nearby.filter(other => other.speed < speed).max_by(other => other.speed) else continue
     slowed[index].speed = slower.speed
   }
@@ -171,19 +256,47 @@ fn slow_short(profile: [Limit], speed: Speed, shortest: Distance) -> List<Limit>
   slowed
 }
 
+spec fn is_slowed(
+  now: Limit,
+  was: Limit,
+  profile: [Limit],
+  speed: Speed,
+  shortest: Distance,
+) -> Bool {
+  if was.speed != speed or is_settled(was, profile, shortest) { return now == was }
+  now.stretch == was.stretch
+    and now.speed < speed
+    and any other in profile { other.touches(was) and other.speed == now.speed }
+}
+
 // Joins neighbours that have the same speed.
 fn join_equal(pieces: [Limit]) -> List<Limit> {
-  proved require are_apart(pieces)
+  proved require are_apart(pieces) and has_no_holes(pieces)
 
-  claim are_apart(result)
+  claim is_profile(result)
   claim every at: Metres {
     every speed: Int {
       is_held_to(result, at, speed) == is_held_to(pieces, at, speed)
     }
   }
 
+  claim every piece in pieces {
+    any whole in result { whole.includes(piece) }
+  }
+
+  claim every whole in result { has_ends_from(whole, pieces) }
+
   var joined = List<Limit>()
-  for piece in pieces {
+  for index, piece in pieces {
+    invariant is_profile(joined)
+    invariant (joined.size == 0) == (index == 0)
+    invariant if joined.last() is some(last) { last.stretch.to == pieces[index - 1].stretch.to }
+    invariant every done in pieces[..index] {
+      any whole in joined { whole.includes(done) }
+    }
+
+    invariant every whole in joined { has_ends_from(whole, pieces) }
+
     if edit joined.last() is some(last)
         and last.speed == piece.speed
         and last.stretch.to == piece.stretch.from {
@@ -194,4 +307,10 @@ fn join_equal(pieces: [Limit]) -> List<Limit> {
   }
 
   joined
+}
+
+spec fn has_ends_from(whole: Limit, pieces: [Limit]) -> Bool {
+  (any first in pieces {
+    whole.includes(first) and first.stretch.from == whole.stretch.from
+  }) and any last in pieces { whole.includes(last) and last.stretch.to == whole.stretch.to }
 }
