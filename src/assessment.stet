@@ -8,7 +8,7 @@ import ./standard { Fault, Standard }
 import ./stretch { Stretch, is_covered, is_in_one_part, never_touch }
 import ./survey { Survey }
 import ./units { Metres, Position, Speed }
-import ./zones { Zone, never_overlap, plan_zones, protect }
+import ./zones { Zone, are_zones_for, never_overlap, plan_zones, protect }
 
 // Each list is in order along the line. A defect is named by its index in `repairs`.
 pub type Assessment {
@@ -57,6 +57,11 @@ pub fn assess(survey: Survey, standard: Standard) -> Assessment {
   // Coinciding faults name each other and become more urgent, and each deadline is the table's.
   claim if succeeds {
     are_repairs_for(result.repairs, result.defects(), standard.repair_days, survey.date)
+  }
+
+  // The zones restrict what the defects need, and no more than merging calls for.
+  claim if succeeds {
+    are_zones_for(result.zones, survey.line, result.defects(), standard.zones)
   }
 
   // Whatever the readings say, track is never passed unless it was measured for every fault.

@@ -188,13 +188,17 @@ pub fn merge_short(profile: [Limit], shortest: Distance) -> List<Limit> {
 }
 
 // Says that each long piece has kept its speed, and that each speed has spread from a piece that
-// had it before.
+// had it before, and no further than the profile went.
 pub spec fn is_grown_from(after: [Limit], before: [Limit], shortest: Distance) -> Bool {
   (every part in before {
     part.stretch.length() < shortest or any piece in after { piece.includes(part) }
   })
     and every piece in after {
       any part in before { piece.includes(part) }
+    }
+    and every piece in after {
+      (any first in before { first.stretch.from == piece.stretch.from })
+        and any last in before { last.stretch.to == piece.stretch.to }
     }
 }
 

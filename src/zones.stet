@@ -1,7 +1,8 @@
 // Turns defects into speed restriction zones that can be signed and driven.
 import ./defects { Defect }
 import ./design { Line }
-import ./profile { Limit, are_apart, is_held_to, merge_short, overlapping, strictest }
+import ./profile { Limit, are_apart, is_held_to, overlapping }
+import ./restrictions { are_restrictions_for, restrictions }
 import ./standard { ZoneRules }
 import ./stretch { Stretch }
 import ./units { Length, Metres, Speed }
@@ -29,22 +30,33 @@ pub spec fn protect(zones: [Zone], defect: Defect, line: Line) -> Bool {
   }
 }
 
+pub spec fn lie_on(defects: [Defect], line: Line) -> Bool {
+  every defect in defects { line.stretch().contains(defect.stretch) }
+}
+
+// Says that the zones are as strict as these defects need, and no stricter than merging makes them.
+pub spec fn are_zones_for(zones: [Zone], line: Line, defects: [Defect], rules: ZoneRules) -> Bool {
+  if not lie_on(defects, line) { return false }
+  demands = defects.map(defect => demand_of(defect, line, rules))
+  limits = zones.map(zone => Limit { stretch: zone.stretch, speed: zone.speed })
+  are_restrictions_for(limits, whole_line(line), demands, rules.shortest) and every zone in zones {
+    zone.stretch.length() >= min(rules.shortest, line.stretch().length())
+  }
+}
+
 pub fn plan_zones(line: Line, defects: [Defect], rules: ZoneRules) -> List<Zone> {
   require defects.all(defect => line.stretch().contains(defect.stretch))
 
   claim never_overlap(result)
   claim every defect in defects { protect(result, defect, line) }
   claim every zone in result { zone.speed < line.speed }
+  claim are_zones_for(result, line, defects, rules)
 
-  demands = defects.map(defect => Limit {
-    stretch: cordon(defect.stretch, line.stretch(), rules),
-    speed: defect.grade.speed,
-  })
-
-  profile = strictest(Limit { stretch: line.stretch(), speed: line.speed }, demands)
-  restricted = merge_short(profile, rules.shortest).filter(limit => limit.speed < line.speed)
+  demands = defects.map(defect => demand_of(defect, line, rules))
+  restricted = restrictions(whole_line(line), demands, rules.shortest)
   zones = with_causes(restricted, demands, line.speed)
 
+  prove zones.map(zone => Limit { stretch: zone.stretch, speed: zone.speed }) == restricted
   prove every i, defect in defects { protect(zones, defect, line) } by {
     prove demands[i].stretch.contains(defect.stretch) and demands[i].speed == defect.grade.speed
     prove every at: Metres {
@@ -52,14 +64,21 @@ pub fn plan_zones(line: Line, defects: [Defect], rules: ZoneRules) -> List<Zone>
         any zone in zones { zone.stretch.covers(at) and zone.speed <= defect.grade.speed }
       }
     } by {
-      // The defect's speed is carried through each stage.
-      prove is_held_to(demands, at, defect.grade.speed)
-      prove is_held_to(profile, at, defect.grade.speed)     // The strictest demand wins.
-      prove is_held_to(restricted, at, defect.grade.speed)  // Merging only slows.
+      prove is_held_to(restricted, at, defect.grade.speed)
     }
   }
 
   zones
+}
+
+fn whole_line(line: Line) -> Limit { Limit { stretch: line.stretch(), speed: line.speed } }
+
+fn demand_of(defect: Defect, line: Line, rules: ZoneRules) -> Limit {
+  require line.stretch().contains(defect.stretch)
+
+  claim never panics
+
+  Limit { stretch: cordon(defect.stretch, line.stretch(), rules), speed: defect.grade.speed }
 }
 
 // Returns the zone that a defect would need if it were the only one.
@@ -70,6 +89,13 @@ fn cordon(defect: Stretch, line: Stretch, rules: ZoneRules) -> Stretch {
   claim result.from <= max(defect.from - rules.margin, line.from)
   claim result.to >= min(defect.to + rules.margin, line.to)
   claim result.length() >= min(rules.shortest, line.length())
+
+  // It goes only as far as the next sign beyond its margin, or beyond the length it has to make up.
+  spec needed = max(rules.margin * 2, rules.shortest - defect.length())
+  claim (defect.from - result.from - rules.sign_interval) * 2 < needed
+    or line.to - result.from - rules.sign_interval < rules.shortest
+  claim (result.to - defect.to - rules.sign_interval) * 2 < needed
+    or result.to - line.from - rules.sign_interval < rules.shortest
 
   padding = max(rules.margin, (rules.shortest - defect.length()).div(2, :ceiling))
 
