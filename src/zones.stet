@@ -1,8 +1,8 @@
 // Turns defects into speed restriction zones that can be signed and driven.
-import ./defects { Defect }
+import ./defects { Defect, is_ascending }
 import ./design { Line }
 import ./profile { Limit, are_apart, is_held_to, overlapping }
-import ./restrictions { are_restrictions_for, restrictions }
+import ./restrictions { are_restrictions_for, is_asked_for, restrictions }
 import ./standard { ZoneRules }
 import ./stretch { Stretch }
 import ./units { Length, Metres, Speed }
@@ -39,8 +39,20 @@ pub spec fn are_zones_for(zones: [Zone], line: Line, defects: [Defect], rules: Z
   if not lie_on(defects, line) { return false }
   demands = defects.map(defect => demand_of(defect, line, rules))
   limits = zones.map(zone => Limit { stretch: zone.stretch, speed: zone.speed })
-  are_restrictions_for(limits, whole_line(line), demands, rules.shortest) and every zone in zones {
-    zone.stretch.length() >= min(rules.shortest, line.stretch().length())
+  are_restrictions_for(limits, whole_line(line), demands, rules.shortest)
+    and (every zone in zones { lists_causes(zone, demands, line.speed) })
+    and every zone in zones {
+      zone.stretch.length() >= min(rules.shortest, line.to - line.from)
+    }
+}
+
+// Says that the zone lists, once each, just the demands that restrict some part of it.
+spec fn lists_causes(zone: Zone, demands: [Limit], line_speed: Speed) -> Bool {
+  is_ascending(zone.to_fix) and every index: Size {
+    zone.to_fix.has(index)
+      == (index < demands.size
+        and demands[index].speed < line_speed
+        and demands[index].stretch.overlaps(zone.stretch))
   }
 }
 
@@ -69,6 +81,51 @@ pub fn plan_zones(line: Line, defects: [Defect], rules: ZoneRules) -> List<Zone>
   }
 
   zones
+}
+
+// Once some of the defects are fixed, all of a zone returns to the line's speed exactly if none
+// that it lists is left. That includes fixing none, so no list is empty.
+pub proof fn fixing_lifts(
+  line: Line,
+  rules: ZoneRules,
+  defects: [Defect],
+  before: [Zone],
+  zone: Zone,
+  left: [Defect],
+  after: [Zone],
+) {
+  require are_zones_for(before, line, defects, rules), before.has(zone)
+  require are_zones_for(after, line, left, rules)
+  require every defect in left { defects.has(defect) }
+
+  spec is_lifted = not any other in after { other.stretch.overlaps(zone.stretch) }
+  spec are_fixed = not any index in zone.to_fix {
+    defects.get(index) is some(defect) and left.has(defect)
+  }
+
+  claim is_lifted == are_fixed
+
+  demands = left.map(defect => demand_of(defect, line, rules))
+  limits = after.map(other => Limit { stretch: other.stretch, speed: other.speed })
+
+  // Nothing restricts the zone's track now, and it's too long to be merged into a neighbour.
+  prove if are_fixed { is_lifted } by {
+    prove every demand in demands {
+      demand.speed >= line.speed or not demand.stretch.overlaps(zone.stretch)
+    }
+
+    prove is_asked_for(
+      Limit { stretch: zone.stretch, speed: line.speed },
+      whole_line(line),
+      demands,
+    )
+  }
+
+  prove every demand in demands {
+    if demand.speed < line.speed and demand.stretch.overlaps(zone.stretch) { not is_lifted }
+  } by {
+    prove is_held_to(limits, max(demand.stretch.from, zone.stretch.from), demand.speed)
+  }
 }
 
 fn whole_line(line: Line) -> Limit { Limit { stretch: line.stretch(), speed: line.speed } }
@@ -121,11 +178,25 @@ fn with_causes(limits: [Limit], demands: [Limit], line_speed: Speed) -> List<Zon
     result[i].stretch == limit.stretch and result[i].speed == limit.speed
   }
 
+  claim every zone in result { lists_causes(zone, demands, line_speed) }
+
   var zones = limits.map(limit => Zone { stretch: limit.stretch, speed: limit.speed, to_fix: [] })
   for defect_index, demand in demands {
+    invariant every zone in zones { lists_causes(zone, demands[..defect_index], line_speed) }
+
     if demand.speed >= line_speed { continue }
     (first, end) = overlapping(limits, demand.stretch)
-    for index in first..end { zones[index].to_fix.push(defect_index) }
+    for index in first..end {
+      invariant every i, zone in zones {
+        lists_causes(
+          zone,
+          demands[..if first <= i < index { defect_index + 1 } else { defect_index }],
+          line_speed,
+        )
+      }
+
+      zones[index].to_fix.push(defect_index)
+    }
   }
 
   zones
