@@ -2,6 +2,7 @@
 // or an engineer is told.
 import time
 import ./assessment { Clearance, assess }
+import ./coverage { is_listed, is_measured, is_unmeasured }
 import ./evidence { Observation, affects, is_bad, is_faulty, shows }
 import ./standard { Check, Fault, Standard }
 import ./stretch { is_covered }
@@ -127,6 +128,43 @@ pub proof fn no_repair_is_late(survey: Survey, standard: Standard, seen: Observa
       repair.defect.fault == fault
         and repair.defect.stretch.covers(at)
         and time.days_between(survey.date, repair.deadline) <= days
+    }
+  }
+}
+
+// A line that's measured throughout, and has no bad reading, is always passed.
+pub proof fn sound_track_is_passed(survey: Survey, standard: Standard) {
+  require every seen: Observation { not is_bad(survey, standard, seen) }
+  require every fault: Fault {
+    every at: Metres { not is_unmeasured(survey, standard, fault, at) }
+  }
+
+  claim if assess(survey, standard) returns assessment { assessment.is_passed() }
+
+  if assess(survey, standard) returns assessment {
+    prove assessment.defects().is_empty()
+    prove assessment.zones.is_empty()
+  }
+}
+
+// A clearance says "measured" exactly where the survey could look for every fault.
+pub proof fn measured_means_measured(survey: Survey, standard: Standard, position: Position) {
+  require survey.line.from <= position <= survey.line.to
+
+  spec at = survey.line.track_at(position)
+
+  claim if assess(survey, standard) returns assessment {
+    (assessment.clearance_at(position) is :measured(_))
+      == every fault: Fault { is_measured(survey, standard, fault, at) }
+  }
+
+  if assess(survey, standard) returns assessment {
+    prove every fault: Fault {
+      is_listed(assessment.unmeasured, fault, at) != is_measured(survey, standard, fault, at)
+    }
+
+    prove every entry in assessment.unmeasured {
+      if entry.stretch.covers(at) { is_listed(assessment.unmeasured, entry.faults[0], at) }
     }
   }
 }
