@@ -1,207 +1,324 @@
-// Compares whole assessments with a slow, plain model that works a metre at a time. The model calls
-// none of the library, and writes out the numbers of `sample_standard` again.
-import random
+// Compares whole assessments with a slow, plain model. The model reads the library's records, but
+// calls none of its functions.
 import time
-import ./assessment { assess }
-import ./fixtures { between, sample_standard, survey_date, survey_of }
-import ./standard { Fault, Standard }
+import ./assessment { Assessment, assess }
+import ./design { Line }
+import ./fixtures { between }
+import ./random_survey { random_survey }
+import ./standard { Check, Fault, Limits, Standard }
+import ./stretch { Stretch }
 import ./survey { Reading }
 import ./units { Metres, Millimetres }
 
-const line_length = 120
-const line_speed = 50
-const max_spacing = 2
-const twist_lengths = [2, 5]
+type Model { line: Line, standard: Standard, readings: List<Reading> }
 
-// Each fault's deviation at each metre, in whole millimetres.
-type Track { values: Map<(Fault, Int), Int> }
+data Value { at: Metres, size: Millimetres }
 
-// Band 0 is in tolerance, and 4 is closed.
-data Flaw { fault: Fault, from: Int, to: Int, band: Int }
-
-fn Flaw.speed(self) -> Int { [50, 50, 30, 10, 0][@band] }
-
-fn band_of(deviation: F64, limit_offset: Int) -> Int {
-  [10, 15, 20, 30].count(limit => deviation.abs() > F64(limit + limit_offset))
+// A bad reading. Its rank is its urgency, from 0 for routine to 3 for immediate.
+data Flaw {
+  check: Check,
+  at: Metres,
+  deviation: Millimetres,
+  track: Stretch,
+  speed: Int,
+  rank: Int,
 }
 
-fn Track.value(self, fault: Fault, at: Int) -> Int? {
-  @values.get((if fault == :twist { Fault.cant } else { fault }, at))
-}
+// A defect, with all of its bad readings.
+data Cluster { fault: Fault, track: Stretch, flaws: List<Flaw> }
 
-fn Track.has(self, fault: Fault, at: Int) -> Bool { @value(fault, at) is not none }
+// The track between one place for a sign and the next.
+data Section { track: Stretch, speed: Int }
 
-fn Track.cant_near(self, at: Int) -> F64? {
-  if @value(:cant, at) is some(cant) { return F64(cant) }
-  F64((try @value(:cant, at - 1)) + (try @value(:cant, at + 1))) / 2.0
-}
+fn overlap(a: Stretch, b: Stretch) -> Bool { max(a.from, b.from) < min(a.to, b.to) }
 
-// Says whether the metre that starts at `at` is measured.
-fn Track.is_measured(self, fault: Fault, at: Int) -> Bool {
-  if fault == :twist {
-    return [0, 1, 2, 3, 4].any(
-      back => [0, 1, 2, 3, 4].all(on => @is_measured(:cant, at - back + on))
-    )
-  }
+fn is_in(track: Stretch, at: Metres) -> Bool { track.from <= at < track.to }
 
-  [(0, 1), (-1, 1), (0, 2)].any(
-    ((behind, ahead)) => @has(fault, at + behind) and @has(fault, at + ahead)
-  )
-}
-
-fn Track.bad_readings(self, fault: Fault) -> List<Flaw> {
-  var flaws = List<Flaw>()
-  for at in 0..=line_length {
-    value = @value(fault, at) else continue
-    from = if @has(fault, at - 1) { at - 1 } else { at - max_spacing }
-    to = if @has(fault, at + 1) { at + 1 } else { at + max_spacing }
-    if fault != :twist {
-      offset = match fault {
-        :cant => 1
-        :top => 2
-        :alignment => 3
-        else => if value < 0 { -5 } else { 0 }
-      }
-
-      flaws.push(Flaw { fault, from, to, band: band_of(F64(value), offset) })
-      continue
-    }
-
-    for index, length in twist_lengths {
-      offset = [-2, 4][index]
-      if @cant_near(at + length) is some(far) {
-        flaws.push(Flaw { fault, from, to: to + length, band: band_of(far - F64(value), offset) })
-      }
-
-      if @cant_near(at - length) is some(far) {
-        flaws.push(Flaw { fault, from: from - length, to, band: band_of(far - F64(value), offset) })
-      }
-    }
-  }
-
-  flaws
-    .filter(flaw => flaw.band > 0)
-    .map(flaw => Flaw { ..flaw, from: max(flaw.from, 0), to: min(flaw.to, line_length) })
-}
-
-fn overlap(a: Flaw, b: Flaw) -> Bool { max(a.from, b.from) < min(a.to, b.to) }
-
-fn Track.defects(self) -> List<Flaw> {
-  var defects = List<Flaw>()
-  for fault in Fault.all {
-    for flaw in @bad_readings(fault) {
-      var joined = flaw
-      while defects.find_where(other => other.fault == fault and overlap(other, joined))
-          is some(index) {
-        other = defects.remove(index)
-        joined = Flaw {
-          fault,
-          from: min(joined.from, other.from),
-          to: max(joined.to, other.to),
-          band: max(joined.band, other.band),
-        }
-      }
-
-      defects.push(joined)
-    }
-  }
-
-  defects.sorted_by(defect => defect.from)
-}
-
-// Returns the speed of each metre, with a margin of 3 m, signs every 5 m and no zone under 15 m.
-fn speeds_for(defects: [Flaw]) -> List<Int> {
-  var speeds = List.filled(line_length, line_speed)
-  for defect in defects {
-    var from = defect.from - 3, to = defect.to + 3
-    while to - from < 15 {
-      from -= 1
-      to += 1
-    }
-
-    while to < 15 or to % 5 != 0 { to += 1 }
-    while from > line_length - 15 or from % 5 != 0 { from -= 1 }
-    for at in max(from, 0)..min(to, line_length) { speeds[at] = min(speeds[at], defect.speed()) }
-  }
-
-  for speed in [50, 30, 10] {
-    for at in 0..line_length {
-      if speeds[at] != speed { continue }
-      var from = at, to = at
-      while speeds.get(from - 1) == speed { from -= 1 }
-      while speeds.get(to) == speed { to += 1 }
-      slower =
-        [from - 1, to].filter_map(beside => speeds.get(beside)).filter(other => other < speed)
-      if to - from < 15 and slower.max() is some(merged) {
-        for metre in from..to { speeds[metre] = merged }
-      }
-    }
-  }
-
-  speeds
-}
-
-// Tracks range from nearly perfect to mostly bad, and from complete to mostly missing.
-fn random_track(seed: u32) -> Track {
-  var rng = random.new(seed), values = Map<(Fault, Int), Int>()
-  bad_one_in = [3, 40, 150, 400][rng.below(4)]
-  missing_one_in = [2, 6, 50, 1000][rng.below(4)]
-  for at in 0..=line_length {
-    if rng.below(missing_one_in) == 0 { continue }
-    for fault in [Fault.gauge, Fault.cant, Fault.top, Fault.alignment] {
-      if rng.below(missing_one_in * 2) == 0 { continue }
-      size = if rng.below(bad_one_in) == 0 { 35 } else { 4 }
-      values[(fault, at)] = rng.below(2 * size + 1) - size
-    }
-  }
-
-  Track { values }
-}
-
-fn Track.readings(self) -> List<Reading> {
-  List.filled_by(line_length + 1, at => Reading {
-    at: Metres(at),
-    gauge: @value(:gauge, at).map(value => Millimetres(1435 + value)),
-    cant: @value(:cant, at).map(value => Millimetres(value)),
-    top: @value(:top, at).map(value => Millimetres(value)),
-    versine: @value(:alignment, at).map(value => Millimetres(value)),
+fn Model.values(self, fault: Fault) -> List<Value> {
+  @readings.filter_map(reading => {
+    cells = [reading.gauge, reading.cant, reading.top, reading.versine, reading.cant]
+    Value { at: reading.at, size: try cells[Int(fault)] }
   })
 }
 
-test "an assessment agrees with the model" (seed: u32) {
-  track = random_track(seed)
-  standard = Standard {
-    ..sample_standard(),
-    max_spacing: Metres(max_spacing),
-    twist_lengths: [2, 5],
+fn Model.on_the_line(self, from: Metres, to: Metres) -> Stretch {
+  between(max(from, @line.from), min(to, @line.to))
+}
+
+// Returns the change in cant from a value to another position, rounded away from 0.
+fn Model.rise(self, cants: [Value], start: Value, at: Metres) -> Millimetres? {
+  behind = try cants.last_where(cant => cant.at <= at)
+  ahead = try cants.first_where(cant => cant.at >= at)
+  if behind == ahead { return ahead.size - start.size }
+  if ahead.at - behind.at > @standard.max_spacing { return none }
+
+  climbed = F64((ahead.size - behind.size).units * (at - behind.at).units)
+    / F64((ahead.at - behind.at).units)
+  exact = F64((behind.size - start.size).units) + climbed
+  rounded = if exact < 0.0 { exact.floor() } else { exact.ceil() }
+  Millimetres.units(rounded.to_int() else panic("a rise is finite"))
+}
+
+fn is_beyond(limits: Limits, check: Check, deviation: Millimetres) -> Bool {
+  match check {
+    :gauge => deviation > limits.wide_gauge or -deviation > limits.tight_gauge
+    :cant => deviation.abs() > limits.cant
+    :top => deviation.abs() > limits.top
+    :alignment => deviation.abs() > limits.alignment
+    :twist(index) => deviation.abs() > limits.twist[index]
+  }
+}
+
+fn Model.flaw(
+  self,
+  check: Check,
+  at: Metres,
+  deviation: Millimetres,
+  from: Metres,
+  to: Metres,
+) -> Flaw? {
+  if not is_beyond(@standard.tolerances, check, deviation) { return none }
+  bands = @standard.bands
+  (speed, rank) = bands.get(bands.count(band => is_beyond(band.limits, check, deviation)))
+      .map(band => (Int(band.speed), Int(band.urgency)))
+    else (0, 3)
+  Flaw { check, at, deviation, track: @on_the_line(from, to), speed, rank }
+}
+
+fn Model.flaws(self, fault: Fault) -> List<Flaw> {
+  values = @values(fault)
+  var flaws = List<Flaw?>()
+  for value in values {
+    (at, size, spacing) = (value.at, value.size, @standard.max_spacing)
+    near = values.map(other => other.at).filter(other => (other - at).abs() <= spacing)
+    from = near.filter(other => other < at).max() else (at - spacing)
+    to = near.filter(other => other > at).min() else (at + spacing)
+    match fault {
+      :gauge => flaws.push(@flaw(:gauge, at, size - @line.gauge, from, to))
+      :cant => flaws.push(@flaw(:cant, at, size, from, to))
+      :top => flaws.push(@flaw(:top, at, size, from, to))
+      :alignment => flaws.push(@flaw(:alignment, at, size, from, to))
+      :twist => for index, length in @standard.twist_lengths {
+        if @rise(values, value, at + length) is some(rise) {
+          flaws.push(@flaw(:twist(index), at, rise, from, to + length))
+        }
+
+        if @rise(values, value, at - length) is some(rise) {
+          flaws.push(@flaw(:twist(index), at - length, -rise, from - length, to))
+        }
+      }
+    }
   }
 
-  assessment = assess(survey_of(Metres(line_length), track.readings()), standard)
+  flaws.filter_map(flaw => flaw)
+}
 
-  defects = track.defects()
-  expect assessment.repairs.size == defects.size
-  for index, flaw in defects {
+fn Model.clusters(self) -> List<Cluster> {
+  var clusters = List<Cluster>()
+  for fault in Fault.all {
+    for flaw in @flaws(fault) {
+      var joined = Cluster { fault, track: flaw.track, flaws: [flaw] }
+      while clusters.find_where(
+        other => other.fault == fault and overlap(other.track, joined.track)
+      ) is some(index) {
+        other = clusters.remove(index)
+        joined.track =
+          between(min(joined.track.from, other.track.from), max(joined.track.to, other.track.to))
+        joined.flaws += other.flaws
+      }
+
+      clusters.push(joined)
+    }
+  }
+
+  clusters.sorted_by(cluster => cluster.track.from)
+}
+
+// The worst flaw has the lowest key.
+fn Flaw.key(self) -> (Int, Int, Millimetres, Metres) { (@speed, -@rank, -@deviation.abs(), @at) }
+
+fn Cluster.worst(self) -> Flaw {
+  @flaws.min_by(flaw => flaw.key()) else panic("a cluster has a flaw")
+}
+
+// Returns the track that a defect's zone has to cover, before that's rounded out to signs.
+fn Model.padded(self, track: Stretch) -> Stretch {
+  rules = @standard.zones
+  var from = track.from - rules.margin, to = track.to + rules.margin
+  while to - from < rules.shortest {
+    from -= 0.001
+    to += 0.001
+  }
+
+  @on_the_line(min(from, @line.to - rules.shortest), max(to, @line.from + rules.shortest))
+}
+
+fn Model.sections(self, clusters: [Cluster]) -> List<Section> {
+  interval = @standard.zones.sign_interval
+  var sections = List<Section>(), sign: Metres = 0
+  while sign > @line.from { sign -= interval }
+  while sign < @line.to {
+    if sign + interval > @line.from {
+      sections.push(Section { track: @on_the_line(sign, sign + interval), speed: @line.speed })
+    }
+
+    sign += interval
+  }
+
+  for cluster in clusters {
+    (track, speed) = (@padded(cluster.track), cluster.worst().speed)
+    for edit section in sections {
+      if overlap(section.track, track) { section.speed = min(section.speed, speed) }
+    }
+  }
+
+  sections
+}
+
+// Returns each run of sections at one speed, once the short runs have been merged.
+fn Model.merged(self, take sections: List<Section>) -> List<Section> {
+  for speed in reverse 1..@line.speed + 1 {
+    for at in 0..sections.size {
+      if sections[at].speed != speed { continue }
+      var first = at, end = at
+      while sections.get(first - 1)?.speed == speed { first -= 1 }
+      while sections.get(end)?.speed == speed { end += 1 }
+      slower = [first - 1, end]
+        .filter_map(beside => sections.get(beside)?.speed)
+        .filter(other => other < speed)
+      length = sections[end - 1].track.to - sections[first].track.from
+      if length < @standard.zones.shortest and slower.max() is some(merged) {
+        for index in first..end { sections[index].speed = merged }
+      }
+    }
+  }
+
+  sections.chunks_by(section => section.speed).map(run => Section {
+    track: between(run[0].track.from, run[run.size - 1].track.to),
+    speed: run[0].speed,
+  })
+}
+
+fn Model.gaps(self, fault: Fault) -> List<Stretch> {
+  values = @values(fault)
+  var gaps = List<Stretch>(), gap_from = @line.from, first = 0
+  for last, value in values {
+    if values.get(last + 1) is some(next) and next.at - value.at <= @standard.max_spacing {
+      continue
+    }
+
+    run_from = values[first].at
+    first = last + 1
+    if run_from == value.at { continue }
+    if fault == :twist and @standard.twist_lengths.any(length => value.at - run_from < length) {
+      continue
+    }
+
+    if gap_from < run_from { gaps.push(between(gap_from, run_from)) }
+    gap_from = value.at
+  }
+
+  if gap_from < @line.to { gaps.push(between(gap_from, @line.to)) }
+  gaps
+}
+
+fn indexes_where(clusters: [Cluster], is_wanted: fn(Cluster) -> Bool) -> List<Size> {
+  var indexes = List<Size>()
+  for index, cluster in clusters {
+    if is_wanted(cluster) { indexes.push(index) }
+  }
+
+  indexes
+}
+
+fn drawn(seed: u32) -> (Assessment, Model) {
+  (survey, standard) = random_survey(seed)
+  (assess(survey, standard), Model { line: survey.line, standard, readings: survey.readings })
+}
+
+test "defects and repairs agree with the model" (seed: u32) {
+  (assessment, model) = drawn(seed)
+  clusters = model.clusters()
+  expect assessment.repairs.size == clusters.size
+  for index, cluster in clusters {
     repair = assessment.repairs[index]
-    expect repair.defect.fault == flaw.fault and repair.defect.grade.speed == flaw.speed()
-    expect repair.defect.stretch == between(Metres(flaw.from), Metres(flaw.to))
+    defect = repair.defect
+    worst = cluster.worst()
+    expect defect.fault == cluster.fault and defect.stretch == cluster.track
+    expect defect.grade.speed == worst.speed and Int(defect.grade.urgency) == worst.rank
 
-    partners = defects.count(other => other.fault != flaw.fault and overlap(other, flaw))
-    expect repair.coincides_with.size == partners
-    days = [90, 28, 7, 0, 0][flaw.band - 1 + min(partners, 1)]
-    expect time.days_between(survey_date(), repair.deadline) == days
+    // Twists over two lengths can tie in band, size and position. No rule chooses between them.
+    expect cluster.flaws
+      .filter(flaw => flaw.key() == worst.key())
+      .map(flaw => (flaw.check, flaw.at, flaw.deviation))
+      .has((defect.worst.check, defect.worst.at, defect.worst.deviation))
+
+    partners = indexes_where(
+      clusters,
+      other => other.fault != cluster.fault and overlap(other.track, cluster.track),
+    )
+    rank = min(worst.rank + min(partners.size, 1), 3)
+    days = model.standard.repair_days
+    expect repair.coincides_with == partners and Int(repair.urgency) == rank
+    expect time.days_between(assessment.date, repair.deadline)
+      == [days.routine, days.priority, days.urgent, days.immediate][rank]
+  }
+}
+
+test "zones, and the defects that lift them, agree with the model" (seed: u32) {
+  (assessment, model) = drawn(seed)
+  clusters = model.clusters()
+  zones = model.merged(model.sections(clusters)).filter(run => run.speed < model.line.speed)
+  expect assessment.zones.map(zone => Section { track: zone.stretch, speed: zone.speed }) == zones
+  for zone in assessment.zones {
+    expect zone.to_fix == indexes_where(clusters, cluster => {
+      cluster.worst().speed < model.line.speed
+        and overlap(model.padded(cluster.track), zone.stretch)
+    })
+  }
+}
+
+test "unmeasured track agrees with the model" (seed: u32) {
+  (assessment, model) = drawn(seed)
+  for fault in Fault.all {
+    entries = assessment.unmeasured.filter(entry => entry.faults.has(fault))
+    expect entries.map(entry => entry.stretch) == model.gaps(fault)
   }
 
-  for metre, speed in speeds_for(defects) {
-    at = Metres(metre) + 0.5
-    missing = Fault.all.filter(fault => not track.is_measured(fault, metre))
-    listed = assessment.unmeasured
-      .filter(entry => entry.stretch.covers(at))
-      .flat_map(entry => entry.faults)
-    expect listed.sorted_by(fault => Int(fault)) == missing
-    expect assessment.clearance_at(at)
-      == if missing.is_empty() { :measured(speed) } else { :unmeasured(speed) }
+  // The entries are in order, and no stretch or fault is repeated.
+  ends = assessment.unmeasured.map(entry => (entry.stretch.from, entry.stretch.to))
+  expect ends == Set.of(ends).keys().sorted()
+  for entry in assessment.unmeasured {
+    expect entry.faults == Fault.all.filter(fault => entry.faults.has(fault))
+  }
+}
 
-    is_sound = speed == line_speed and not defects.any(flaw => flaw.from <= metre < flaw.to)
-    expect assessment.passed.any(stretch => stretch.covers(at)) == (is_sound and missing.is_empty())
+test "clearances and passed track agree with the model, on both sides of every boundary" (
+  seed: u32,
+) {
+  (assessment, model) = drawn(seed)
+  line = model.line
+  clusters = model.clusters()
+  sections = model.sections(clusters)
+  runs = model.merged(sections)
+  gaps = Fault.all.flat_map(fault => model.gaps(fault))
+  failed = gaps
+    + clusters.map(cluster => cluster.track)
+    + runs.filter(run => run.speed < line.speed).map(run => run.track)
+  expect assessment.is_passed() == failed.is_empty()
+
+  for track in failed + assessment.passed + sections.map(section => section.track) {
+    for position in [track.from - 0.001, track.from, track.to - 0.001, track.to, track.to + 0.001] {
+      at = if position == line.to { position - 0.001 } else { position }
+      expect assessment.clearance_at(position)
+        == match runs.first_where(run => is_in(run.track, at)) {
+          none => :off_the_line
+          some(run) if gaps.any(gap => is_in(gap, at)) => :unmeasured(run.speed)
+          some(run) => :measured(run.speed)
+        }
+
+      is_sound = line.from <= at < line.to and not failed.any(other => is_in(other, at))
+      expect assessment.passed.any(passed => is_in(passed, at)) == is_sound
+    }
   }
 }

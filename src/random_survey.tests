@@ -1,0 +1,122 @@
+// Draws a line, a standard and readings, for the tests of whole assessments.
+import random { Rng }
+import ./design { Line }
+import ./fixtures { survey_date }
+import ./standard { Band, Fault, Limits, RepairDays, Standard, Urgency, ZoneRules }
+import ./survey { Reading, Survey }
+import ./units { Allowance, Length, Measurement, Metres, Millimetres }
+
+// Every number is a multiple of one of these steps. Coarse steps make ties common, and fine ones
+// make rounding matter.
+type Dice { rng: Rng, distance_step: Metres, size_step: Millimetres }
+
+pub fn random_survey(seed: u32) -> (Survey, Standard) {
+  var rng = random.new(seed)
+  distance_step = Metres.units([1000, 250, 1][rng.below(3)])
+  size_step = Millimetres.units([100, 100, 1][rng.below(3)])
+  var dice = Dice { rng, distance_step, size_step }
+  standard = dice.standard()
+  line = dice.line(standard)
+  readings = dice.readings(line, standard)
+  (Survey(line, survey_date(), readings), standard)
+}
+
+fn Dice.number(edit self, low: Int, high: Int) -> Int { low + @rng.below(high - low + 1) }
+
+fn Dice.one_in(edit self, odds: Int) -> Bool { @rng.below(odds) == 0 }
+
+fn Dice.distance(edit self, low: Metres, high: Metres) -> Metres {
+  low + @distance_step * @number(0, (high - low).units / @distance_step.units)
+}
+
+fn Dice.size(edit self, low: Millimetres, high: Millimetres) -> Millimetres {
+  low + @size_step * @number(0, (high - low).units / @size_step.units)
+}
+
+fn Dice.looser(edit self, limits: Limits) -> Limits {
+  Limits {
+    wide_gauge: limits.wide_gauge + @size(0, 8),
+    tight_gauge: limits.tight_gauge + @size(0, 8),
+    cant: limits.cant + @size(0, 8),
+    top: limits.top + @size(0, 8),
+    alignment: limits.alignment + @size(0, 8),
+    twist: limits.twist.map(limit => limit + @size(0, 8)),
+  }
+}
+
+fn Dice.standard(edit self) -> Standard {
+  twist_lengths: List<Length> = List.filled_by(@number(1, 3), _ => @distance(1, 7))
+  twist: List<Allowance> = twist_lengths.map(_ => 8)
+  tolerances =
+    @looser(Limits { wide_gauge: 4, tight_gauge: 4, cant: 4, top: 4, alignment: 4, twist })
+
+  var bands = List<Band>(), speed = 10 * @number(3, 7), rank = 0, limits = tolerances
+  for _ in 0..@number(1, 5) {
+    rank = min(rank + @number(0, 1), 3)
+    limits = @looser(limits)
+    bands.push(Band { speed, urgency: Urgency.all[rank], limits })
+    speed = max(speed - 10 * @number(0, 2), 0)
+  }
+
+  days = List.filled_by(4, _ => @number(0, 400)).sorted()
+  Standard {
+    max_spacing: @distance(1, 3),
+    twist_lengths,
+    tolerances,
+    bands,
+    repair_days: RepairDays {
+      routine: days[3],
+      priority: days[2],
+      urgent: days[1],
+      immediate: days[0],
+    },
+    zones: ZoneRules {
+      margin: @distance(0, 5),
+      sign_interval: @distance(1, 6),
+      shortest: @distance(0, 20),
+    },
+  }
+}
+
+fn Dice.line(edit self, standard: Standard) -> Line {
+  from = @distance(-150, 50)
+  to = from + if @one_in(8) { @distance(1, 15) } else { @distance(60, 150) }
+  speed = standard.bands[0].speed - if @one_in(2) { 0 } else { 5 * @number(1, 4) }
+  Line { from, to, speed, gauge: @size(900, 1524), chord: @distance(2, 20) }
+}
+
+// They range from nearly perfect to mostly bad, and from complete to mostly missing.
+fn Dice.readings(edit self, line: Line, standard: Standard) -> List<Reading> {
+  bad_odds = [3, 40, 150, 400][@rng.below(4)]
+  missing_odds = [2, 6, 50, 1000][@rng.below(4)]
+  var readings = List<Reading>(), at = line.from
+  loop {
+    values = [Fault.gauge, :cant, :top, :alignment].map(fault => {
+      if @one_in(missing_odds * 2) { return none }
+      deviation = if @one_in(bad_odds) { @size(-35, 35) } else { @size(-4, 4) }
+      Measurement.of((try line.designed(fault, at)) + deviation)
+    })
+
+    if not @one_in(missing_odds) {
+      readings.push(Reading {
+        at,
+        gauge: values[0],
+        cant: values[1],
+        top: values[2],
+        versine: values[3],
+      })
+    }
+
+    if at == line.to { break }
+    at = min(at + @spacing(standard.max_spacing, missing_odds), line.to)
+  }
+
+  @rng.shuffle(edit readings)
+  readings
+}
+
+// The largest spacing that's allowed comes up often, and so does the next one up.
+fn Dice.spacing(edit self, largest: Metres, missing_odds: Int) -> Metres {
+  if @one_in(missing_odds * 2) { return largest + @distance_step }
+  if @one_in(5) { largest } else { @distance(@distance_step, largest) }
+}
