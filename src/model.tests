@@ -2,7 +2,7 @@
 // calls none of its functions.
 import time
 import ./assessment { Assessment, assess }
-import ./design { Line }
+import ./design { Curve, Line }
 import ./fixtures { between }
 import ./random_survey { random_survey }
 import ./standard { Check, Fault, Limits, Standard }
@@ -45,16 +45,91 @@ fn Model.on_the_line(self, from: Metres, to: Metres) -> Stretch {
   between(max(from, @line.from), min(to, @line.to))
 }
 
-// Returns the change in cant from a value to another position, rounded away from 0.
-fn Model.rise(self, cants: [Value], start: Value, at: Metres) -> Millimetres? {
+// Returns how much of a curve has built up at a position, as the lowest of three straight lines.
+fn built_up(curve: Curve, at: F64) -> F64 {
+  if not F64(curve.from) <= at <= F64(curve.to) { return 0.0 }
+  var share = 1.0
+  if curve.transition_in > 0 {
+    share = min(share, (at - F64(curve.from)) / F64(curve.transition_in))
+  }
+
+  if curve.transition_out > 0 {
+    share = min(share, (F64(curve.to) - at) / F64(curve.transition_out))
+  }
+
+  share
+}
+
+// Adds up each curve's share of an amount, rounded to the nearest 0.01 mm with ties going to even.
+fn Model.from_curves(self, position: Metres, amount: fn(Curve) -> Millimetres) -> Millimetres {
+  track = min(position, @line.to - 0.001)
+  @line.curves.filter(curve => curve.from <= track < curve.to).sum(curve => {
+    // Rounding finely first removes a float's error, which would otherwise decide a tie.
+    fine = (built_up(curve, F64(position)) * F64(amount(curve).units) * 1e6).round().to_int()
+    Millimetres.units(fine else panic("a share is finite")).div(1_000_000, :half_even)
+  })
+}
+
+fn sign_of(curve: Curve) -> Int {
+  if curve.direction == :right { 1 } else { -1 }
+}
+
+fn Model.gauge(self, at: Metres) -> Millimetres {
+  @line.gauge + @from_curves(at, curve => curve.widening)
+}
+
+fn Model.cant(self, at: Metres) -> Millimetres {
+  @from_curves(at, curve => curve.cant * sign_of(curve))
+}
+
+// Returns the versine of the circle that has the mean curvature under the chord, weighted toward
+// its middle. Two Gauss points integrate that exactly between one corner and the next.
+fn Model.versine(self, position: Metres) -> Millimetres {
+  (middle, half) = (F64(position), F64(@line.chord) / 2.0)
+  var corners: List<F64> = [middle - half, middle, middle + half]
+  for curve in @line.curves {
+    for corner in [
+      curve.from,
+      curve.from + curve.transition_in,
+      curve.to - curve.transition_out,
+      curve.to,
+    ] {
+      if (F64(corner) - middle).abs() < half { corners.push(F64(corner)) }
+    }
+  }
+
+  corners.sort_by(corner => corner)
+  var mean = 0.0
+  for index in 1..corners.size {
+    width = corners[index] - corners[index - 1]
+    for side in [-1.0, 1.0] {
+      at = corners[index] - width / 2.0 + side * width / F64(12).sqrt()
+      for curve in @line.curves {
+        curvature = F64(sign_of(curve)) * built_up(curve, at) / F64(curve.radius)
+        mean += curvature * (half - (at - middle).abs()) / (half * half) * width / 2.0
+      }
+    }
+  }
+
+  metres = half * ((mean * half).asin() / 2.0).tan()
+  Millimetres.from_float(1000.0 * metres, :half_even) else panic("a versine is finite")
+}
+
+// Returns how far the cant at a position is above `start`, in hundredths of a millimetre.
+fn Model.exact_rise(self, cants: [Value], start: Millimetres, at: Metres) -> F64? {
   behind = try cants.last_where(cant => cant.at <= at)
   ahead = try cants.first_where(cant => cant.at >= at)
-  if behind == ahead { return ahead.size - start.size }
+  if behind == ahead { return F64((ahead.size - start).units) }
   if ahead.at - behind.at > @standard.max_spacing { return none }
 
   climbed = F64((ahead.size - behind.size).units * (at - behind.at).units)
     / F64((ahead.at - behind.at).units)
-  exact = F64((behind.size - start.size).units) + climbed
+  F64((behind.size - start).units) + climbed
+}
+
+// Returns the change in cant from a value to another position, rounded away from 0.
+fn Model.rise(self, cants: [Value], start: Value, at: Metres) -> Millimetres? {
+  exact = try @exact_rise(cants, start.size, at)
   rounded = if exact < 0.0 { exact.floor() } else { exact.ceil() }
   Millimetres.units(rounded.to_int() else panic("a rise is finite"))
 }
@@ -94,10 +169,10 @@ fn Model.flaws(self, fault: Fault) -> List<Flaw> {
     from = near.filter(other => other < at).max() else (at - spacing)
     to = near.filter(other => other > at).min() else (at + spacing)
     match fault {
-      :gauge => flaws.push(@flaw(:gauge, at, size - @line.gauge, from, to))
-      :cant => flaws.push(@flaw(:cant, at, size, from, to))
+      :gauge => flaws.push(@flaw(:gauge, at, size - @gauge(at), from, to))
+      :cant => flaws.push(@flaw(:cant, at, size - @cant(at), from, to))
       :top => flaws.push(@flaw(:top, at, size, from, to))
-      :alignment => flaws.push(@flaw(:alignment, at, size, from, to))
+      :alignment => flaws.push(@flaw(:alignment, at, size - @versine(at), from, to))
       :twist => for index, length in @standard.twist_lengths {
         if @rise(values, value, at + length) is some(rise) {
           flaws.push(@flaw(:twist(index), at, rise, from, to + length))
@@ -236,6 +311,14 @@ fn drawn(seed: u32) -> (Assessment, Model) {
   (assess(survey, standard), Model { line: survey.line, standard, readings: survey.readings })
 }
 
+test "the design agrees with the model at every reading" (seed: u32) {
+  (_, model) = drawn(seed)
+  for at in model.readings.map(reading => reading.at) {
+    expect Fault.all.map(fault => model.line.designed(fault, at))
+      == [model.gauge(at), model.cant(at), 0, model.versine(at), none]
+  }
+}
+
 test "defects and repairs agree with the model" (seed: u32) {
   (assessment, model) = drawn(seed)
   clusters = model.clusters()
@@ -319,6 +402,26 @@ test "clearances and passed track agree with the model, on both sides of every b
 
       is_sound = line.from <= at < line.to and not failed.any(other => is_in(other, at))
       expect assessment.passed.any(passed => is_in(passed, at)) == is_sound
+    }
+  }
+}
+
+// The library takes twist only from readings, but a tram's wheels can be anywhere.
+test "no tram is too fast for a twist, wherever its two ends are" (seed: u32) {
+  (assessment, model) = drawn(seed)
+  cants = model.values(:cant)
+  for index, length in model.standard.twist_lengths {
+    for start in model.line.from.units..model.line.to.units by 173 {
+      from = Metres.units(start)
+      behind = model.exact_rise(cants, 0, from) else continue
+      ahead = model.exact_rise(cants, 0, from + length) else continue
+      twist = Millimetres.units((ahead - behind).round().to_int() else panic("a twist is finite"))
+      flaw = model.flaw(:twist(index), from, twist, from, from + length) else continue
+      for at in [from, from + length.div(2, :down), from + length - 0.001] {
+        expect assessment.clearance_at(at) is :measured(speed) | :unmeasured(speed)
+          and speed <= flaw.speed
+        expect not assessment.passed.any(passed => is_in(passed, at))
+      }
     }
   }
 }

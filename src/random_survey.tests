@@ -1,6 +1,6 @@
 // Draws a line, a standard and readings, for the tests of whole assessments.
 import random { Rng }
-import ./design { Line }
+import ./design { Curve, Direction, Line }
 import ./fixtures { survey_date }
 import ./standard { Band, Fault, Limits, RepairDays, Standard, Urgency, ZoneRules }
 import ./survey { Reading, Survey }
@@ -82,7 +82,49 @@ fn Dice.line(edit self, standard: Standard) -> Line {
   from = @distance(-150, 50)
   to = from + if @one_in(8) { @distance(1, 15) } else { @distance(60, 150) }
   speed = standard.bands[0].speed - if @one_in(2) { 0 } else { 5 * @number(1, 4) }
-  Line { from, to, speed, gauge: @size(900, 1524), chord: @distance(2, 20) }
+  Line {
+    from,
+    to,
+    speed,
+    gauge: @size(900, 1524),
+    chord: @distance(2, 20),
+    curves: @curves(from, to),
+  }
+}
+
+// Curves may run past either end of the line, meet end to end, or share a transition.
+fn Dice.curves(edit self, from: Metres, to: Metres) -> List<Curve> {
+  if @one_in(4) { return [] }
+
+  var curves = List<Curve>(), start = from + @distance(-40, 40), shared: Metres = 0
+  while start <= to {
+    transition_in = if shared > 0 { shared } else { @length_or_zero() }
+    transition_out = @length_or_zero()
+    end = start + max(transition_in + transition_out + @length_or_zero(), 1)
+
+    // Cant that's built up too fast is a twist, so most curves have no more than they have room
+    // for.
+    room = min(transition_in, transition_out).to_int(:down)
+    curves.push(Curve {
+      from: start,
+      to: end,
+      direction: Direction.all[@rng.below(2)],
+      radius: @distance(20, 300),
+      cant: if @one_in(6) { @size(-20, 80) } else { @size(0, Millimetres(room / 2)) },
+      widening: @size(-3, 15),
+      transition_in,
+      transition_out,
+    })
+
+    shared = if @one_in(3) { transition_out } else { 0 }
+    start = if shared > 0 { end - shared } else { end + @length_or_zero() }
+  }
+
+  curves
+}
+
+fn Dice.length_or_zero(edit self) -> Metres {
+  if @one_in(4) { 0 } else { @distance(1, 30) }
 }
 
 // They range from nearly perfect to mostly bad, and from complete to mostly missing.
