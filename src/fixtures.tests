@@ -70,3 +70,8 @@ pub fn defect(fault: Fault, stretch: Stretch, grade: Grade) -> Defect {
   worst = Finding { check: :top, at: stretch.from, deviation: 99, grade, stretch }
   Defect { fault, stretch, grade, worst }
 }
+
+// Reads the ids that reports give defects, such as "D1" for the one at index 0.
+pub fn indexes_of(ids: [Text]) -> List<Size> {
+  ids.map(id => Size((id.strip_prefix("D")?.to_int() else panic("{id} isn't an id")) - 1))
+}

@@ -1,0 +1,62 @@
+import ./assessment { assess }
+import ./fixtures { between, date, indexes_of }
+import ./random_survey { random_survey }
+
+// Returns the cells of each row under a title. Columns are at least two spaces apart.
+fn rows_under(title: Str, report: Str) -> List<List<Text>> {
+  rest = report.cut_text("\n{title}\n").1 else return []
+  rest.cut_text("\n\n").0.lines()[1..].map(row => items_in(row, "  "))
+}
+
+fn items_in(text: Str, separator: Str) -> List<Text> {
+  text.split_text(separator).map(item => Text(item.trim())).filter(item => not item.is_empty())
+}
+
+fn numbers_in(text: Str) -> List<F64> { text.words().filter_map(word => word.to_float()) }
+
+fn stretch_in(cell: Str) -> Stretch {
+  [from, to] =
+    cell.split_text(" to ").filter_map(end => Metres.read(end)) else panic("{cell} isn't a stretch")
+  between(from, to)
+}
+
+fn speed_in(cell: Str) -> Int? {
+  if cell == "CLOSED" { 0 } else { cell.strip_suffix(" km/h")?.to_int() }
+}
+
+test "the report reads back as the assessment" (seed: u32) {
+  (survey, standard) = random_survey(seed)
+  assessment = assess(survey, standard)
+  report = text_report(assessment, standard)
+
+  line = survey.line
+  passed = assessment.passed.sum(stretch => stretch.to - stretch.from)
+  expect report.lines()[0]
+    .ends_with(if assessment.is_passed() { ": PASSED" } else { ": NOT PASSED" })
+  expect numbers_in(report.lines()[0]) == [F64(line.from), F64(line.to), F64(line.speed)]
+  expect numbers_in(report.lines()[1]) == [F64(passed), F64(line.to - line.from)]
+
+  expect rows_under("Restriction zones", report)
+      .map(row => (stretch_in(row[0]), speed_in(row[1]), indexes_of(items_in(row[2], ","))))
+    == assessment.zones.map(zone => (zone.stretch, some(Int(zone.speed)), zone.to_fix))
+  expect rows_under("Unmeasured track", report)
+      .map(row => (stretch_in(row[0]), items_in(row[1], ",")))
+    == assessment.unmeasured.map(
+      entry => (entry.stretch, entry.faults.map(fault => Text(fault.name)))
+    )
+
+  rows = rows_under("Defects", report)
+  expect rows.size == assessment.repairs.size
+  for index, row in rows {
+    repair = assessment.repairs[index]
+    defect = repair.defect
+    expect indexes_of(row[..1]) == [index] and row[1] == defect.fault.name
+    expect stretch_in(row[2]) == defect.stretch and speed_in(row[4]) == defect.grade.speed
+    expect row[5] == repair.urgency.name and date(row[6]) == repair.deadline
+    expect indexes_of(items_in(row[7..].join(""), ",")) == repair.coincides_with
+
+    var worst: List<F64> = [F64(defect.worst.deviation), F64(defect.worst.at)]
+    if defect.worst.check is :twist(which) { worst.insert(1, F64(standard.twist_lengths[which])) }
+    expect numbers_in(row[3]) == worst
+  }
+}
