@@ -137,10 +137,6 @@ pub fn Assessment.is_passed(self) -> Bool {
     prove every part in @passed {
       is_covered(@passed, part.from) and is_covered(@passed, part.to - 0.001)
     }
-
-    prove every part in @passed { line.contains(part) }
-    prove @passed[0] == line
-    prove @passed[@passed.size - 1] == line
   }
 
   @passed == [@line.stretch()]

@@ -143,12 +143,7 @@ fn gaps_for(survey: Survey, standard: Standard, fault: Fault) -> List<Stretch> {
     measured_steps(survey, fault, standard.max_spacing)
   }
 
-  gaps = survey.line.stretch().without(measured)
-  prove every gap in gaps {
-    not is_covered(gaps, gap.from - 0.001) and not is_covered(gaps, gap.to)
-  }
-
-  gaps
+  survey.line.stretch().without(measured)
 }
 
 // A run of cant that's shorter than a twist length can't be checked over that length.
@@ -162,11 +157,6 @@ fn runs_for_twist(survey: Survey, standard: Standard) -> List<Stretch> {
   runs = line.without(gaps)
   long_runs = runs.filter(run => standard.twist_lengths.all(length => length <= run.length()))
 
-  prove every at: Metres {
-    is_covered(runs, at) == is_between_values(survey.readings, :cant, standard.max_spacing, at)
-  }
-
-  prove every run in long_runs { is_run_for_twist(survey, standard, run) }
   prove every run: Stretch {
     if is_run_for_twist(survey, standard, run) {
       any long in long_runs { long.contains(run) }

@@ -111,7 +111,6 @@ fn defects_of(survey: Survey, standard: Standard, fault: Fault) -> List<Defect> 
   claim are_distinct(result)
 
   found = findings(survey, standard, fault)
-  prove every finding in found { standard.has_grade(finding.grade) }
   prove every finding in found {
     every at: Metres {
       if finding.stretch.covers(at) { is_faulty(survey, standard, fault, at) }
@@ -139,6 +138,7 @@ spec fn Defect.is_made_of(self, found: [Finding]) -> Bool {
 // Joins the findings of one fault wherever they overlap. Those on either side of a good reading
 // only touch, and so stay apart.
 fn join(fault: Fault, take found: List<Finding>) -> List<Defect> {
+  // Bands only get stricter, so a defect's worst finding has both its speed and its urgency.
   proved require every one in found {
     every other in found {
       one.grade.is_as_strict_as(other.grade) or other.grade.is_as_strict_as(one.grade)
@@ -162,7 +162,6 @@ fn join(fault: Fault, take found: List<Finding>) -> List<Defect> {
       any defect in defects { defect.includes(done) }
     }
 
-    invariant every defect in defects { defect.fault == fault and defect.is_made_of(found) }
     invariant if defects.last() is some(last) {
       every later in found[index..] { last.stretch.from <= later.stretch.from }
     }

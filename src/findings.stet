@@ -1,11 +1,11 @@
 // Compares each reading with the design, and calculates twist.
+import ./evidence {
+  Observation, affects, divided_away_from_zero, has_value_between, is_bad, rises, shows,
+}
 import ./standard { Check, Fault, Grade, Standard }
 import ./stretch { Stretch }
 import ./survey { Survey }
-import ./units { Length, Measurement, Metres, Millimetres, Position }
-import ./evidence {
-  Observation, affects, divided_away_from_zero, has_value_between, is_bad, is_near, rises, shows,
-}
+import ./units { Measurement, Metres, Millimetres, Position }
 
 // One value that's out of tolerance.
 pub data Finding {
@@ -267,14 +267,6 @@ fn reach(
   var from = origin - standard.max_spacing, to = origin + standard.max_spacing
   if samples.get(index - 1) is some(previous) { from = max(from, previous.at) }
   if samples.get(index + 1) is some(next) { to = min(to, next.at) }
-  prove every fault: Fault {
-    every at: Metres {
-      if are_samples_of(samples, survey, fault) {
-        is_near(survey, standard, fault, origin, at) == (from <= at < to)
-      }
-    }
-  }
-
   survey.line.stretch().clip(from + min(offset, 0), to + max(offset, 0))
 }
 
@@ -305,7 +297,6 @@ fn rise_from(
   weighted = (behind.value - start.value) * (ahead.at - at).units
     + (ahead.value - start.value) * (at - behind.at).units
   interpolated = weighted.div(spacing.units, :up)
-  prove behind.at < at < ahead.at
   prove not has_value_between(survey, :cant, behind.at, ahead.at)
   prove interpolated.units == divided_away_from_zero(weighted.units, spacing.units)
   interpolated

@@ -107,7 +107,6 @@ fn cut_at_ends(line: Limit, demands: [Limit]) -> List<Limit> {
   for index, cut in cuts {
     invariant line.stretch.from <= reached <= line.stretch.to
     invariant every done in cuts[..index] { done <= reached }
-    invariant every piece in pieces { piece.stretch.to <= reached }
     invariant if pieces.last() is some(last) { last.stretch.to == reached }
     invariant every at: Metres {
       every speed: Int {
@@ -174,7 +173,6 @@ pub fn merge_short(profile: [Limit], shortest: Distance) -> List<Limit> {
   prove every piece in profile { speeds.has(piece.speed) }
   for index, speed in reverse speeds {
     invariant is_profile(merged) and is_no_faster(merged, profile)
-    invariant is_grown_from(merged, profile, shortest)
     invariant every piece in merged {
       speeds[..index].has(piece.speed) or is_settled(piece, merged, shortest)
     }
@@ -209,6 +207,7 @@ pub spec fn is_settled(piece: Limit, profile: [Limit], shortest: Distance) -> Bo
   }
 }
 
+// Settles every piece of this speed, and unsettles none that's faster.
 fn merge_speed(profile: [Limit], speed: Speed, shortest: Distance) -> List<Limit> {
   proved require is_profile(profile)
 
@@ -242,17 +241,8 @@ fn slow_short(profile: [Limit], speed: Speed, shortest: Distance) -> List<Limit>
 
   var slowed = copy profile
   for index, piece in profile {
-    invariant slowed.size == profile.size
-    invariant every i in 0..index { is_slowed(slowed[i], profile[i], profile, speed, shortest) }
-    invariant every i in index..profile.size { slowed[i] == profile[i] }
-
     if piece.speed != speed or piece.stretch.length() >= shortest { continue }
     nearby = profile[max(index - 1, 0)..min(index + 2, profile.size)]
-    prove every i, other in profile { other.touches(piece) == (i == index - 1 or i == index + 1) }
-    prove every other in profile {
-      if other.touches(piece) { nearby.has(other) }
-    }
-
     slower = nearby.filter(other => other.speed < speed).max_by(other => other.speed) else continue
     slowed[index].speed = slower.speed
   }
@@ -292,14 +282,7 @@ fn join_equal(pieces: [Limit]) -> List<Limit> {
 
   var joined = List<Limit>()
   for index, piece in pieces {
-    invariant is_profile(joined)
-    invariant (joined.size == 0) == (index == 0)
     invariant if joined.last() is some(last) { last.stretch.to == pieces[index - 1].stretch.to }
-    invariant every done in pieces[..index] {
-      any whole in joined { whole.includes(done) }
-    }
-
-    invariant every whole in joined { has_ends_from(whole, pieces) }
 
     if edit joined.last() is some(last)
         and last.speed == piece.speed

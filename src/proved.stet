@@ -159,10 +159,6 @@ pub proof fn measured_means_measured(survey: Survey, standard: Standard, positio
   }
 
   if assess(survey, standard) returns assessment {
-    prove every fault: Fault {
-      is_listed(assessment.unmeasured, fault, at) != is_measured(survey, standard, fault, at)
-    }
-
     prove every entry in assessment.unmeasured {
       if entry.stretch.covers(at) { is_listed(assessment.unmeasured, entry.faults[0], at) }
     }

@@ -34,7 +34,6 @@ pub fn plan_repairs(defects: [Defect], days: RepairDays, surveyed: time.Date) ->
   for index, defect in defects {
     invariant repairs.size == index
     invariant every i in 0..index { is_repair_for(repairs[i], defects[i], defects) }
-    invariant every repair in repairs { is_due_on_time(repair, days, surveyed) }
 
     coincides_with = partners[index]
     urgency = if coincides_with.is_empty() {

@@ -47,7 +47,8 @@ pub spec fn are_restrictions_for(
     and keep_steady_speeds
 }
 
-// Says that a demand within this limit asks for its speed. If it's short, it has a whole one.
+// Says that a demand for this limit's speed overlaps it, and is all inside it if the limit is
+// short.
 pub spec fn has_cause(limit: Limit, line: Limit, demands: [Limit], shortest: Distance) -> Bool {
   limit.speed < line.speed and line.stretch.contains(limit.stretch) and any demand in demands {
     demand.speed == limit.speed
@@ -65,6 +66,7 @@ pub fn restrictions(line: Limit, demands: [Limit], shortest: Distance) -> List<L
   profile = strictest(line, demands)
   merged = merge_short(profile, shortest)
 
+  // Each demand's speed is carried through: the strictest wins, and merging only slows.
   prove every demand in demands {
     every at: Metres {
       if demand.stretch.covers(at) {
@@ -80,6 +82,7 @@ pub fn restrictions(line: Limit, demands: [Limit], shortest: Distance) -> List<L
     prove is_held_to(profile, piece.stretch.to - 0.001, piece.speed)
   }
 
+  // Before merging, each speed below the line's comes from a demand.
   prove every part in profile {
     if part.speed < line.speed {
       any demand in demands {
@@ -88,12 +91,9 @@ pub fn restrictions(line: Limit, demands: [Limit], shortest: Distance) -> List<L
     }
   } by {
     prove is_held_to(profile, part.stretch.from, part.speed)
-    prove not is_held_to(profile, part.stretch.from, part.speed - 1)
-    prove is_held_to(demands, part.stretch.from, part.speed)
-    prove not is_held_to(demands, part.stretch.from, part.speed - 1)
   }
 
-  prove every piece in merged { line.stretch.contains(piece.stretch) }
+  // A piece that's still short has only faster neighbours, so its demand can't go past its ends.
   prove every piece in merged {
     if piece.speed < line.speed { has_cause(piece, line, demands, shortest) }
   } by {
@@ -120,12 +120,12 @@ pub fn restrictions(line: Limit, demands: [Limit], shortest: Distance) -> List<L
     // If it's short, it's the whole line, so there's no other speed to spread.
     prove steady.stretch.length() >= shortest or every part in profile { part == steady }
     prove is_held_to(profile, steady.stretch.from, steady.speed)
-    prove is_held_to(merged, steady.stretch.from, steady.speed)
   }
 
   merged.filter(limit => limit.speed < line.speed)
 }
 
+// Track that has one speed throughout is all in one piece of a profile.
 proof fn is_in_one_piece(steady: Limit, profile: [Limit]) {
   require is_profile(profile)
   require every at: Metres {
@@ -137,12 +137,6 @@ proof fn is_in_one_piece(steady: Limit, profile: [Limit]) {
   claim any piece in profile { piece.includes(steady) }
 
   prove is_held_to(profile, steady.stretch.from, steady.speed)
-  prove every piece in profile {
-    if piece.stretch.overlaps(steady.stretch) { piece.speed == steady.speed }
-  } by {
-    at = max(piece.stretch.from, steady.stretch.from)
-    prove is_held_to(profile, at, steady.speed) and not is_held_to(profile, at, steady.speed - 1)
-  }
 
   prove every piece in profile {
     if piece.stretch.covers(steady.stretch.from) { piece.includes(steady) }

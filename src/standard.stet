@@ -154,11 +154,6 @@ pub spec fn Standard.has_check(self, check: Check) -> Bool {
   if check is :twist(index) { index < @twist_lengths.size } else { true }
 }
 
-pub spec fn Standard.has_grade(self, grade: Grade) -> Bool {
-  grade == Grade { speed: 0, urgency: :immediate }
-    or any band in @bands { band.speed == grade.speed and band.urgency == grade.urgency }
-}
-
 // Returns none if the deviation is within tolerance. Beyond the last band, the track is closed.
 pub fn Standard.grade(self, check: Check, deviation: Millimetres) -> Grade? {
   require if check is :twist(index) { index < @twist_lengths.size }

@@ -68,15 +68,12 @@ pub fn plan_zones(line: Line, defects: [Defect], rules: ZoneRules) -> List<Zone>
   restricted = restrictions(whole_line(line), demands, rules.shortest)
   zones = with_causes(restricted, demands, line.speed)
 
-  prove zones.map(zone => Limit { stretch: zone.stretch, speed: zone.speed }) == restricted
   prove every i, defect in defects { protect(zones, defect, line) } by {
     prove demands[i].stretch.contains(defect.stretch) and demands[i].speed == defect.grade.speed
     prove every at: Metres {
       if defect.stretch.covers(at) and defect.grade.speed < line.speed {
         any zone in zones { zone.stretch.covers(at) and zone.speed <= defect.grade.speed }
       }
-    } by {
-      prove is_held_to(restricted, at, defect.grade.speed)
     }
   }
 
@@ -186,17 +183,7 @@ fn with_causes(limits: [Limit], demands: [Limit], line_speed: Speed) -> List<Zon
 
     if demand.speed >= line_speed { continue }
     (first, end) = overlapping(limits, demand.stretch)
-    for index in first..end {
-      invariant every i, zone in zones {
-        lists_causes(
-          zone,
-          demands[..if first <= i < index { defect_index + 1 } else { defect_index }],
-          line_speed,
-        )
-      }
-
-      zones[index].to_fix.push(defect_index)
-    }
+    for index in first..end { zones[index].to_fix.push(defect_index) }
   }
 
   zones
