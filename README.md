@@ -86,25 +86,49 @@ pub fn clearance_at_depot(line: Line, tables: Standard, csv: Str, date: time.Dat
 An `Assessment` has the lists `repairs`, `zones`, `unmeasured` and `passed`.
 
 ## What's proved
-- A deviation gets the highest speed whose limits it's within, or closes the track. A worse one never
-  gets a higher speed or a lower urgency.
-- Joining a fault's bad readings loses none, and softens no speed or urgency.
-- A defect goes up one urgency, as far as immediate, exactly when a different fault overlaps it, and
-  that never allows it more days.
-- Every position of every defect that was found is held to that defect's speed or less. Before zones
-  are merged, each position has exactly the strictest speed that's asked for there.
-- Zones never overlap, and merging never raises a speed.
-- Unmeasured track is never passed, and nor is track in a defect or a zone. For gauge, cant, top and
-  alignment, the unmeasured list is exact to the millimetre.
+These hold of whatever `assess` returns, for any survey and standard. src/evidence.stet defines a bad
+reading and the track that it affects, and src/proved.stet has the harm that's ruled out.
+
+- **Speeds.** No position that a reading affects is cleared for more than the tables allow its
+  deviation. That includes twist from each reading, both ways, and the line's very end.
+- **Defects.** Every bad reading is in a defect of its fault that covers its track, and is at least as
+  strict and as urgent. A defect has only track that bad readings affect, and has the grade of its
+  worst reading, which is a real one. A grade has the highest speed whose limits are met, or closes
+  the track.
+- **Repairs.** A defect goes up one urgency, as far as immediate, exactly when a different fault
+  overlaps it, and lists exactly those defects. Its deadline is the table's for that urgency, and is
+  never later than any of its bad readings allows.
+- **Zones.** They never overlap, and merging never raises a speed. Each has the speed of a defect that
+  it lists, and is at least `shortest_m` long, or is the whole line. Track that needs one speed for
+  that long, counting margins and signs, gets exactly that speed, and no zone if it's the line's.
+- **Lifting.** Fixing a zone's listed defects returns all of it to the line's speed, and leaving any
+  of them doesn't. That takes a repair to remove its own defect and change no other.
+- **Unmeasured track.** The list is exact to the millimetre for all five faults, including runs of
+  cant that are too short for twist, and each entry is a whole gap. Such track is never passed, and
+  `clearance_at` never calls it measured.
+- **Passing.** Track is passed exactly where it has no defect, zone or gap, so a sound line that's
+  fully measured is passed. `Survey` and `assess` refuse only a reading that's off the line or
+  repeated, a line that's too fast for the tables, or a date too near the calendar's end.
+
+## Where the proofs stop
+- They take the design as given. The gauge, cant and versine that a curve should have are only tested.
+- They end at the `Assessment`. Reading the files, the reports and the exit code are only tested.
+- They're about calls that return, and don't rule out a panic.
+- They share a few short definitions with the code, such as when two stretches overlap, the order of
+  the urgencies, and the zone that a lone defect asks for. That zone is proved to cover its margin,
+  and to go less than one sign interval further than it needs to.
 
 ## What's only tested
-- Finding the bad readings and the track that each affects, including the curves' geometry and
-  twist, and gathering the five faults' defects into one list.
-- That a run of cant that's too short for twist is listed as unmeasured.
-- That zones are long enough, end at signs, and are no slower or longer than the rules make them.
-- That fixing a zone's listed defects lifts it, and that fixing fewer doesn't.
-- Reading the files, and writing the reports.
+- That zones end at signs, that the track between them is long enough, and that a short piece takes
+  the faster of its slower neighbours' speeds.
+- That a good reading keeps two defects apart, and which reading in a defect's worst band is named.
+- That a twist with neither end on a reading is held to its speed too.
+- The order of the unmeasured list, and that faults with the same gap share an entry.
 
-Whole assessments of random straight track are compared with a slow model. A script runs a million
-readings, which take under a second, or about 3 s and 850 MB if nearly all of them are bad. The rules
-that a line and a standard have to meet are checked as they're read.
+Whole assessments are compared with a slow model, on random curves, spacings, standards and line
+speeds, and both reports of such surveys are read back. A script runs a million readings, which take
+under a second, or about 3 s and 850 MB if nearly all of them are bad.
+
+## What's checked at run time
+The rules that a line and a standard have to meet, and the range of each number, are checked as
+they're read or built.
