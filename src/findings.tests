@@ -60,3 +60,17 @@ test "twist isn't interpolated in a gap, but is found across one if both ends ar
   readings[2].cant = -9
   expect findings_in(readings, :twist)[0].stretch == between(0, 3)
 }
+
+test "perfect track on a tight reverse curve is sound, and bad track there is found" {
+  right = Curve { from: 30, to: 45, direction: :right, radius: 25 }
+  left = Curve { from: 45, to: 60, direction: :left, radius: 25 }
+  line = Line { ..straight_line(100), chord: 20, curves: [right, left] }
+
+  // A 20 m chord that's laid on the design has versines of 1867.82 mm here, one each way.
+  readings = [
+    Reading { ..perfect(37), versine: 1867.82 },
+    Reading { ..perfect(53), versine: -1895 },
+  ]
+  found = findings(Survey(line, survey_date(), readings), sample_standard(), :alignment)
+  expect found.map(finding => (finding.at, finding.deviation)) == [(53, -27.18)]
+}
