@@ -82,37 +82,65 @@ fn Model.cant(self, at: Metres) -> Millimetres {
   @from_curves(at, curve => curve.cant * sign_of(curve))
 }
 
-// Returns the versine of the circle that has the mean curvature under the chord, weighted toward
-// its middle. Two Gauss points integrate that exactly between one corner and the next.
+fn Model.curvature(self, at: F64) -> F64 {
+  @line.curves.sum(curve => F64(sign_of(curve)) * built_up(curve, at) / F64(curve.radius))
+}
+
+// Gauss's five points, as shares of a step, and their weights.
+const gauss: [(F64, F64)] = [
+  (0.046910077030668004, 0.11846344252809454),
+  (0.23076534494715845, 0.23931433524968324),
+  (0.5, 0.28444444444444444),
+  (0.7692346550528415, 0.23931433524968324),
+  (0.953089922969332, 0.11846344252809454),
+]
+
+// Lays the track from one position to another, and returns how far forward and to the right that
+// gets. Each step stops at the next corner of a curve, so its curvature changes at a steady rate.
+fn Model.lay(self, from: F64, to: F64) -> (F64, F64) {
+  corners = @line.curves.flat_map(curve => [
+    F64(curve.from),
+    F64(curve.from + curve.transition_in),
+    F64(curve.to - curve.transition_out),
+    F64(curve.to),
+  ])
+  stops = corners.filter(corner => min(from, to) < corner < max(from, to))
+    + [1.0, 2.0, 3.0].map(thirds => from + (to - from) * thirds / 3.0)
+
+  var at = from, heading = 0.0, forward = 0.0, right = 0.0
+  for stop in stops.sorted_by(other => (other - from).abs()) {
+    step = stop - at
+    for (share, weight) in gauss {
+      angle = heading + @curvature(at + step * share / 2.0) * step * share
+      forward += weight * step * angle.cos()
+      right += weight * step * angle.sin()
+    }
+
+    heading += @curvature(at + step / 2.0) * step
+    at = stop
+  }
+
+  (forward, right)
+}
+
+// Lays a real chord on the track. Its two ends make an isosceles triangle with the rail at this
+// position, and the versine is that triangle's height.
 fn Model.versine(self, position: Metres) -> Millimetres {
   (middle, half) = (F64(position), F64(@line.chord) / 2.0)
-  var corners: List<F64> = [middle - half, middle, middle + half]
-  for curve in @line.curves {
-    for corner in [
-      curve.from,
-      curve.from + curve.transition_in,
-      curve.to - curve.transition_out,
-      curve.to,
-    ] {
-      if (F64(corner) - middle).abs() < half { corners.push(F64(corner)) }
+  var behind = half, ahead = half
+  loop {
+    (x0, y0) = @lay(middle, middle - behind)
+    (x1, y1) = @lay(middle, middle + ahead)
+    height = (x1 * y0 - x0 * y1) / (x1 - x0).hypot(y1 - y0)
+    side = half.hypot(height)
+    (short_behind, short_ahead) = (side - x0.hypot(y0), side - x1.hypot(y1))
+    if short_behind.hypot(short_ahead) < 1e-12 {
+      return Millimetres.from_float(1000.0 * height, :half_even) else panic("a versine is finite")
     }
-  }
 
-  corners.sort_by(corner => corner)
-  var mean = 0.0
-  for index in 1..corners.size {
-    width = corners[index] - corners[index - 1]
-    for side in [-1.0, 1.0] {
-      at = corners[index] - width / 2.0 + side * width / F64(12).sqrt()
-      for curve in @line.curves {
-        curvature = F64(sign_of(curve)) * built_up(curve, at) / F64(curve.radius)
-        mean += curvature * (half - (at - middle).abs()) / (half * half) * width / 2.0
-      }
-    }
+    behind += short_behind
+    ahead += short_ahead
   }
-
-  metres = half * ((mean * half).asin() / 2.0).tan()
-  Millimetres.from_float(1000.0 * metres, :half_even) else panic("a versine is finite")
 }
 
 // Returns how far the cant at a position is above `start`, in hundredths of a millimetre.

@@ -82,18 +82,13 @@ fn Dice.line(edit self, standard: Standard) -> Line {
   from = @distance(-150, 50)
   to = from + if @one_in(8) { @distance(1, 15) } else { @distance(60, 150) }
   speed = standard.bands[0].speed - if @one_in(2) { 0 } else { 5 * @number(1, 4) }
-  Line {
-    from,
-    to,
-    speed,
-    gauge: @size(900, 1524),
-    chord: @distance(2, 20),
-    curves: @curves(from, to),
-  }
+  chord = @distance(2, 20)
+  Line { from, to, speed, gauge: @size(900, 1524), chord, curves: @curves(from, to, chord) }
 }
 
-// Curves may run past either end of the line, meet end to end, or share a transition.
-fn Dice.curves(edit self, from: Metres, to: Metres) -> List<Curve> {
+// Curves may run past either end of the line, meet end to end, or share a transition. Many are
+// nearly as tight as the chord allows.
+fn Dice.curves(edit self, from: Metres, to: Metres, chord: Metres) -> List<Curve> {
   if @one_in(4) { return [] }
 
   var curves = List<Curve>(), start = from + @distance(-40, 40), shared: Metres = 0
@@ -109,7 +104,7 @@ fn Dice.curves(edit self, from: Metres, to: Metres) -> List<Curve> {
       from: start,
       to: end,
       direction: Direction.all[@rng.below(2)],
-      radius: @distance(20, 300),
+      radius: @distance(chord, if @one_in(3) { chord * 2 } else { 300 }),
       cant: if @one_in(6) { @size(-20, 80) } else { @size(0, Millimetres(room / 2)) },
       widening: @size(-3, 15),
       transition_in,
