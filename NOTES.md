@@ -28,6 +28,8 @@
   and tight gauge are one fault, and so is twist over every length.
 - A defect's worst reading is the one in the worst band, then the largest, then the first. Bands
   with the same speed and urgency count as one.
+- The designed versine is what a real chord would show: the distance from its middle to the rail,
+  square to the chord. A curve whose radius is less than the chord is refused.
 - Twist includes a transition's designed ramp. Cant between readings is interpolated, and the twist
   is rounded up to 0.01 mm.
 - A run of cant that's shorter than the longest twist length is unmeasured for twist.

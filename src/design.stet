@@ -3,6 +3,7 @@
 // Left and right are as seen when facing higher positions. Cant is positive where the left rail is
 // higher, and versine where the track bends right, so both are positive on a right-hand curve.
 import json { Json }
+import ./chord { Bend, versine }
 import ./standard { Fault }
 import ./stretch { Stretch }
 import ./units { Distance, Length, Measurement, Metres, Millimetres, Position, Speed }
@@ -94,17 +95,35 @@ pub fn Line.cant_at(self, at: Position) -> Millimetres {
 // gets there, so going by the curvature at `at` alone would find a defect at each end of each
 // curve.
 pub fn Line.versine_at(self, at: Position) -> Millimetres {
-  half_chord = F64(@chord) / 2.0
-  var curvature = 0.0
-  for curve in @curves_between(at - @chord, at + @chord) {
-    curvature += curve.curvature_under_chord(at, half_chord)
-  }
+  if @curves_between(at - @chord, at + @chord).is_empty() { return 0 }
 
-  // This is exact for a circle. The usual chord² / 8R is 5 mm short on a 25 m curve.
-  sine = curvature * half_chord
-  metres = sine * half_chord / (1.0 + (1.0 - sine * sine).sqrt())
+  behind =
+    @bends(at - @chord, at).reversed().map(bend => Bend { ..bend, near: bend.far, far: bend.near })
+  metres = versine(behind, @bends(at, at + @chord), F64(@chord))
   Millimetres.from_float(metres * 1000.0, :half_even)
     else panic("a versine is shorter than its chord")
+}
+
+// Returns the track between two points, cut wherever a curve or a transition starts or ends.
+fn Line.bends(self, from: Metres, to: Metres) -> List<Bend> {
+  var cuts: List<Metres> = [from, to]
+  for curve in @curves_between(from, to) {
+    for corner in curve.corners() {
+      if from < corner < to { cuts.push(corner) }
+    }
+  }
+
+  cuts.sort()
+  cuts.dedup()
+  List.filled_by(cuts.size - 1, index => {
+    (start, end) = (cuts[index], cuts[index + 1])
+    curves = @curves_between(start, start)
+    Bend {
+      length: F64(end - start),
+      near: curves.sum(curve => curve.curvature_at(start)),
+      far: curves.sum(curve => curve.curvature_at(end)),
+    }
+  })
 }
 
 fn Line.curves_at(self, at: Position) -> [Curve] { @curves_between(@track_at(at), @track_at(at)) }
@@ -131,27 +150,14 @@ fn in_proportion(full: Millimetres, part: Metres, whole: Metres) -> Millimetres 
   full.mul_div_decimal(part, whole, :half_even) else panic("a part is no more than the whole")
 }
 
-// A curve is one ramp of curvature going up, less a second that starts at its way out.
-fn Curve.curvature_under_chord(self, at: Position, half_chord: F64) -> F64 {
-  entered = ramp_under_chord(F64(at - @from), F64(@transition_in), half_chord)
-  exited = ramp_under_chord(F64(at - @to + @transition_out), F64(@transition_out), half_chord)
-  F64(@direction.sign) * (entered - exited) / F64(@radius)
+fn Curve.corners(self) -> [Metres; 4] {
+  [@from, @from + @transition_in, @to - @transition_out, @to]
 }
 
-// Takes a curvature that rises from 0 to 1 over `length`, and returns how much of it is felt by a
-// chord whose middle is `along` from the start of the rise.
-//
-// The chord feels the ramp itself, with its two corners rounded off. Working from the track's
-// sideways offsets instead would lose all precision on a ramp that's far longer than the chord.
-fn ramp_under_chord(along: F64, length: F64, half_chord: F64) -> F64 {
-  if length == 0.0 {
-    across = overhang(along, half_chord).powi(2) / 2.0
-    return if along < 0.0 { across } else { 1.0 - across }
-  }
-
-  corners = overhang(along, half_chord).powi(3) - overhang(along - length, half_chord).powi(3)
-  (along.clamp(0.0, length) + corners * half_chord / 6.0) / length
+// The position has to be on the curve, or at its very end.
+fn Curve.curvature_at(self, at: Metres) -> F64 {
+  full = F64(@direction.sign) / F64(@radius)
+  if at - @from < @transition_in { return full * F64(at - @from) / F64(@transition_in) }
+  if @to - at < @transition_out { return full * F64(@to - at) / F64(@transition_out) }
+  full
 }
-
-// Returns the share of a half chord that reaches past a point this far from the chord's middle.
-fn overhang(distance: F64, half_chord: F64) -> F64 { max(1.0 - distance.abs() / half_chord, 0.0) }
