@@ -43,3 +43,18 @@ test "a line that's faster than the tables go is refused" {
   survey = Survey(Line { ..straight_line(100), speed: 51 }, survey_date(), [])
   expect assess(survey, sample_standard()) fails LineTooFast { line_speed: 51, top_speed: 50 }
 }
+
+// Going through all the zones and gaps for each position would be far over a test's limit.
+test "the speed can be asked all along a long line with many zones and gaps" {
+  var readings = perfect_readings(120_000)
+  for start in 0..120_000 by 60 {
+    readings[start + 30].gauge = 1460
+    for blank in 1..16 by 3 { readings[start + blank].top = none }
+  }
+
+  assessment = assess(survey_of(120_000, readings), sample_standard())
+  clearances = List.filled_by(1_200_000, step => assessment.clearance_at(Metres.units(100 * step)))
+  expect clearances.count(clearance => clearance == :measured(10)) == 400_000
+  expect clearances.count(clearance => clearance == :unmeasured(50)) == 200_000
+  expect clearances.count(clearance => clearance == :measured(50)) == 600_000
+}
