@@ -1,4 +1,5 @@
 // The library's entry point, which judges a survey by the operator's standard.
+import cost
 import time
 import ./coverage { Unmeasured, is_listed, is_measured, is_unmeasured, is_whole_gap, unmeasured }
 import ./defects { Defect, are_defects_of, find_defects, is_in_order }
@@ -171,6 +172,9 @@ pub fn Assessment.clearance_at(self, position: Position) -> Clearance {
       if repair.defect.stretch.covers(spot) { speed <= repair.defect.grade.speed }
     }
   }
+
+  // However many zones and gaps there are, it's quick enough to ask at every position.
+  claim cost.steps() <= 200
 
   at = @line.track_at(position)
   if not @line.stretch().covers(at) { return :off_the_line }
