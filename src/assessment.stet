@@ -19,10 +19,17 @@ pub type Assessment {
   pub readonly zones: List<Zone>,
   pub readonly unmeasured: List<Unmeasured>,
   pub readonly passed: List<Stretch>,
+  // The track that has no gap for any fault. Gaps may overlap, so they can't be searched by halves.
+  measured: List<Stretch>,
 }
   claim never_overlap(@zones)
   claim every zone in @zones { zone.speed < @line.speed }
   claim every repair in @repairs { protect(@zones, repair.defect, @line) }
+  claim never_touch(@measured)
+  claim every at: Metres {
+    is_covered(@measured, at)
+      == (@line.stretch().covers(at) and not any entry in @unmeasured { entry.stretch.covers(at) })
+  }
   claim never_touch(@passed)
   // Track is passed exactly where it has no defect, no restriction and no gap in its measurements.
   claim every at: Metres {
@@ -102,7 +109,8 @@ pub fn assess(survey: Survey, standard: Standard) -> Assessment {
   zones = plan_zones(line, defects, standard.zones)
   gaps = unmeasured(survey, standard)
   passed = passed_track(line.stretch(), repairs, zones, gaps)
-  Assessment { line, date: survey.date, repairs, zones, unmeasured: gaps, passed }
+  measured = line.stretch().without(gaps.map(entry => entry.stretch))
+  Assessment { line, date: survey.date, repairs, zones, unmeasured: gaps, passed, measured }
 }
 
 fn passed_track(
@@ -179,10 +187,15 @@ pub fn Assessment.clearance_at(self, position: Position) -> Clearance {
   at = @line.track_at(position)
   if not @line.stretch().covers(at) { return :off_the_line }
 
-  speed = @zones.first_where(zone => zone.stretch.covers(at))?.speed else @line.speed
-  if @unmeasured.any(entry => entry.stretch.covers(at)) {
-    :unmeasured(speed)
+  zones_ahead = @zones[@zones.partition_point(zone => zone.stretch.to <= at)..]
+  speed = if zones_ahead is [zone, ..] and zone.stretch.covers(at) {
+    zone.speed
   } else {
-    :measured(speed)
+    @line.speed
   }
+
+  runs_ahead = @measured[@measured.partition_point(run => run.to <= at)..]
+  is_in_run = runs_ahead is [run, ..] and run.covers(at)
+  prove is_in_run == is_covered(@measured, at)
+  if is_in_run { :measured(speed) } else { :unmeasured(speed) }
 }
