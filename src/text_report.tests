@@ -1,6 +1,7 @@
 import ./assessment { assess }
-import ./fixtures { between, date, indexes_of }
+import ./fixtures { between, canted, date, indexes_of, sample_standard, survey_of }
 import ./random_survey { random_survey }
+import ./units { Millimetres }
 
 // Returns the cells of each row under a title. Columns are at least two spaces apart.
 fn rows_under(title: Str, report: Str) -> List<List<Text>> {
@@ -59,4 +60,11 @@ test "the report reads back as the assessment" (seed: u32) {
     if defect.worst.check is :twist(which) { worst.insert(1, F64(standard.twist_lengths[which])) }
     expect numbers_in(row[3]) == worst
   }
+}
+
+test "a twist is reported over the length that it was taken over" {
+  ramp = List.filled_by(6, metre => canted(Metres(metre), Millimetres(4 * metre)))
+  assessment = assess(survey_of(5, ramp), sample_standard())
+  revised = Standard { ..sample_standard(), twist_lengths: [3, 15] }
+  expect text_report(assessment, revised).contains("+18 mm over 4.5 m from 0")
 }
