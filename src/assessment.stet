@@ -15,6 +15,7 @@ import ./zones { Zone, are_zones_for, never_overlap, plan_zones, protect }
 pub type Assessment {
   pub readonly line: Line,
   pub readonly date: time.Date,
+  pub readonly standard: Standard,
   pub readonly repairs: List<Repair>,
   pub readonly zones: List<Zone>,
   pub readonly unmeasured: List<Unmeasured>,
@@ -55,7 +56,9 @@ pub fn assess(survey: Survey, standard: Standard) -> Assessment {
   claim (fails LineTooFast) == (survey.line.speed > standard.bands[0].speed)
   claim succeeds or fails LineTooFast or survey.date.plus_days(standard.repair_days.routine) is none
 
-  claim if succeeds { result.line == survey.line and result.date == survey.date }
+  claim if succeeds {
+    result.line == survey.line and result.date == survey.date and result.standard == standard
+  }
 
   // Every bad reading is in a defect that's as strict as it needs, and no defect is made up.
   claim if succeeds {
@@ -110,7 +113,16 @@ pub fn assess(survey: Survey, standard: Standard) -> Assessment {
   gaps = unmeasured(survey, standard)
   passed = passed_track(line.stretch(), repairs, zones, gaps)
   measured = line.stretch().without(gaps.map(entry => entry.stretch))
-  Assessment { line, date: survey.date, repairs, zones, unmeasured: gaps, passed, measured }
+  Assessment {
+    line,
+    date: survey.date,
+    standard,
+    repairs,
+    zones,
+    unmeasured: gaps,
+    passed,
+    measured,
+  }
 }
 
 fn passed_track(

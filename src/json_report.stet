@@ -35,6 +35,8 @@ data UnmeasuredEntry { from_m: Metres, to_m: Metres, faults: List<Fault> }
 data PassedEntry { from_m: Metres, to_m: Metres }
 
 pub fn json_report(assessment: Assessment, standard: Standard) -> Text {
+  require standard == assessment.standard
+
   repairs = assessment.repairs
   report = Report {
     date: assessment.date,

@@ -8,6 +8,8 @@ import ./stretch { Stretch }
 import ./units { Metres, Speed }
 
 pub fn text_report(assessment: Assessment, standard: Standard) -> Text {
+  require standard == assessment.standard
+
   line = assessment.line.stretch()
   passed = assessment.passed.sum(stretch => stretch.length())
   verdict = if assessment.is_passed() { "PASSED" } else { "NOT PASSED" }
