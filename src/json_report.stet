@@ -34,14 +34,15 @@ data ZoneEntry { from_m: Metres, to_m: Metres, speed_kmh: Speed, fix_to_lift: Li
 data UnmeasuredEntry { from_m: Metres, to_m: Metres, faults: List<Fault> }
 data PassedEntry { from_m: Metres, to_m: Metres }
 
-pub fn json_report(assessment: Assessment, standard: Standard) -> Text {
-  require standard == assessment.standard
-
+pub fn json_report(assessment: Assessment) -> Text {
   repairs = assessment.repairs
   report = Report {
     date: assessment.date,
     is_passed: assessment.is_passed(),
-    defects: List.filled_by(repairs.size, index => defect_entry(index, repairs[index], standard)),
+    defects: List.filled_by(
+      repairs.size,
+      index => defect_entry(index, repairs[index], assessment.standard),
+    ),
     zones: assessment.zones.map(zone => ZoneEntry {
       from_m: zone.stretch.from,
       to_m: zone.stretch.to,

@@ -5,7 +5,7 @@ import ./random_survey { random_survey }
 test "the JSON has each part of the assessment" {
   var readings = perfect_readings(50)
   readings[15].cant = 15
-  written = json_report(assess(survey_of(60.5, readings), sample_standard()), sample_standard())
+  written = json_report(assess(survey_of(60.5, readings), sample_standard()))
   expect written
     == `{"date":"2027-01-05","is_passed":false,"defects":[`
       + `{"id":"D1","fault":"twist","from_m":9.500,"to_m":20.500,"worst_mm":15.00,`
@@ -24,7 +24,7 @@ test "the JSON has each part of the assessment" {
 test "the JSON reads back as the assessment" (seed: u32) {
   (survey, standard) = random_survey(seed)
   assessment = assess(survey, standard)
-  report = json.decode_strict<Report>(json_report(assessment, standard))
+  report = json.decode_strict<Report>(json_report(assessment))
   expect report.date == survey.date and report.is_passed == assessment.is_passed()
   expect report.passed.map(entry => between(entry.from_m, entry.to_m)) == assessment.passed
   expect report.unmeasured.map(entry => (between(entry.from_m, entry.to_m), entry.faults))

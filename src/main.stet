@@ -55,12 +55,7 @@ fn run(options: Options) -> Outcome {
     fail BadInput { message: "{e}" }
   }
 
-  report = if options.wants_json {
-    json_report(assessment, standard)
-  } else {
-    text_report(assessment, standard)
-  }
-
+  report = if options.wants_json { json_report(assessment) } else { text_report(assessment) }
   Outcome { report, is_passed: assessment.is_passed() }
 }
 

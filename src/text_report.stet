@@ -7,9 +7,7 @@ import ./standard { Standard }
 import ./stretch { Stretch }
 import ./units { Metres, Speed }
 
-pub fn text_report(assessment: Assessment, standard: Standard) -> Text {
-  require standard == assessment.standard
-
+pub fn text_report(assessment: Assessment) -> Text {
   line = assessment.line.stretch()
   passed = assessment.passed.sum(stretch => stretch.length())
   verdict = if assessment.is_passed() { "PASSED" } else { "NOT PASSED" }
@@ -22,7 +20,7 @@ pub fn text_report(assessment: Assessment, standard: Standard) -> Text {
     ["id", "fault", "where (m)", "worst", "allows", "urgency", "repair by", "coincides with"],
     List.filled_by(
       assessment.repairs.size,
-      index => repair_row(index, assessment.repairs[index], standard),
+      index => repair_row(index, assessment.repairs[index], assessment.standard),
     ),
   )
   report += section(

@@ -28,7 +28,7 @@ fn speed_in(cell: Str) -> Int? {
 test "the report reads back as the assessment" (seed: u32) {
   (survey, standard) = random_survey(seed)
   assessment = assess(survey, standard)
-  report = text_report(assessment, standard)
+  report = text_report(assessment)
 
   line = survey.line
   passed = assessment.passed.sum(stretch => stretch.to - stretch.from)
@@ -65,6 +65,5 @@ test "the report reads back as the assessment" (seed: u32) {
 test "a twist is reported over the length that it was taken over" {
   ramp = List.filled_by(6, metre => canted(Metres(metre), Millimetres(4 * metre)))
   assessment = assess(survey_of(5, ramp), sample_standard())
-  revised = Standard { ..sample_standard(), twist_lengths: [3, 15] }
-  expect text_report(assessment, revised).contains("+18 mm over 4.5 m from 0")
+  expect text_report(assessment).contains("+18 mm over 4.5 m from 0")
 }
