@@ -1,0 +1,23 @@
+// Uses the library by its name, and so sees only what another project would.
+import json
+import time
+import trambands { Line, Standard, Survey, assess, json_report, read_csv, text_report }
+
+const example_line: Str = embed "../example/line.json"
+const example_standard: Str = embed "../example/standard.json"
+const example_readings: Str = embed "../example/readings.csv"
+const example_report: Str = embed "../example/report.txt"
+
+test "another project can assess the example, and read the answers" {
+  line = json.decode_strict<Line>(example_line)
+  standard = json.decode_strict<Standard>(example_standard)
+  date = time.Date.of(2027, 1, 5) else panic("that's a date")
+  assessment = assess(Survey(line, date, read_csv(example_readings)), standard)
+
+  expect assessment.clearance_at(192.5) == :measured(30)
+  expect assessment.zones.map(zone => (Int(zone.speed), zone.to_fix.size)) == [(30, 1), (10, 1)]
+  expect assessment.repairs[3].defect.fault == :twist and assessment.repairs[3].deadline == date
+  expect assessment.unmeasured[1].faults == [:alignment]
+  expect text_report(assessment) == example_report
+  expect json_report(assessment).contains(`"is_passed":false`)
+}
