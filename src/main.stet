@@ -3,12 +3,7 @@ import io
 import json { Json }
 import system
 import time
-import ./assessment { assess }
-import ./design { Line }
-import ./json_report { json_report }
-import ./standard { Standard }
-import ./survey { Reading, Survey, read_csv }
-import ./text_report { text_report }
+import trambands { Line, Reading, Standard, Survey, assess, json_report, read_csv, text_report }
 
 // Finds a tram line's defects, repair deadlines and speed restrictions. Exits with 0 if the whole
 // line is passed, 1 if it isn't, 2 for bad input, and 3 if the report couldn't be written.
