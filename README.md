@@ -68,14 +68,12 @@ all other track is taken to be straight.
 [NOTES.md](NOTES.md) has the finer rules, and the open questions.
 
 ## Using the library
-Only src/main.stet reads or writes anything. From a module in src/:
+Add this folder to your project with `stet add DIR tram/trambands`. [trambands.stet](trambands.stet)
+lists all that it offers. It reads and writes no files, which is left to its caller.
 
 ```stet
 import time
-import ./assessment { Clearance, assess }
-import ./design { Line }
-import ./standard { Standard }
-import ./survey { Survey, read_csv }
+import tram/trambands { Clearance, Line, Standard, Survey, assess, read_csv }
 
 pub fn clearance_at_depot(line: Line, tables: Standard, csv: Str, date: time.Date) -> Clearance {
   assessment = assess(Survey(line, date, read_csv(csv)), tables)
@@ -83,7 +81,8 @@ pub fn clearance_at_depot(line: Line, tables: Standard, csv: Str, date: time.Dat
 }
 ```
 
-An `Assessment` has the lists `repairs`, `zones`, `unmeasured` and `passed`.
+An `Assessment` has the lists `repairs`, `zones`, `unmeasured` and `passed`. `text_report` and
+`json_report` write it as the command does.
 
 ## What's proved
 These hold of whatever `assess` returns, for any survey and standard. src/evidence.stet defines a bad

@@ -58,7 +58,8 @@ pub SurveyError is Shown {
 }
 
 // The readings may be in any order, since a line can be measured from either end.
-pub fn Survey.new(take line: Line, date: time.Date, take readings: List<Reading>) -> Survey {
+pub fn Survey.new(take line: Line, date: time.Date, take readings: List<Reading>) -> Survey
+    fails SurveyError {
   claim if succeeds { is_permutation(result.readings, old readings) }
   claim if succeeds { result.line == old line and result.date == date }
 

@@ -1,0 +1,86 @@
+// Turns measurements along a tram line into defects, repair deadlines and speed restrictions. This
+// is all that other projects can see. Each name is described where it's defined, in src/.
+
+pub module
+
+import csv
+import ./src/assessment
+import ./src/coverage
+import ./src/defects
+import ./src/design
+import ./src/evidence
+import ./src/findings
+import ./src/json_report as as_json
+import ./src/repairs
+import ./src/standard
+import ./src/stretch
+import ./src/survey
+import ./src/text_report as as_text
+import ./src/units
+import ./src/zones
+
+// Reads a survey's readings, which have the columns that README.md lists.
+pub fn read_csv(text: Str) -> List<Reading> fails csv.ParseError | csv.RecordError {
+  survey.read_csv(text)
+}
+
+// Judges a survey by the operator's tables.
+pub fn assess(survey: Survey, standard: Standard) -> Assessment
+    fails LineTooFast | DeadlineTooLate {
+  claim same as assessment.assess
+
+  assessment.assess(survey, standard)
+}
+
+// Writes an assessment for people to read.
+pub fn text_report(assessed: Assessment) -> Text { as_text.text_report(assessed) }
+
+// Writes an assessment for other programs to read.
+pub fn json_report(assessed: Assessment) -> Text { as_json.json_report(assessed) }
+
+// The line and its readings.
+pub type Line = design.Line
+pub type Curve = design.Curve
+pub type Direction = design.Direction
+pub type Reading = survey.Reading
+pub type Survey = survey.Survey
+
+// The operator's tables.
+pub type Standard = standard.Standard
+pub type Band = standard.Band
+pub type Limits = standard.Limits
+pub type RepairDays = standard.RepairDays
+pub type ZoneRules = standard.ZoneRules
+pub type Fault = standard.Fault
+pub type Check = standard.Check
+pub type Urgency = standard.Urgency
+pub type Grade = standard.Grade
+
+// The answers.
+pub type Assessment = assessment.Assessment
+pub type Clearance = assessment.Clearance
+pub type Repair = repairs.Repair
+pub type Defect = defects.Defect
+pub type Finding = findings.Finding
+pub type Zone = zones.Zone
+pub type Unmeasured = coverage.Unmeasured
+pub type Stretch = stretch.Stretch
+
+// Only claims use this.
+pub type Observation = evidence.Observation
+
+// Why a survey is refused.
+pub type SurveyError = survey.SurveyError
+pub type LineTooFast = assessment.LineTooFast
+pub type DeadlineTooLate = repairs.DeadlineTooLate
+
+// Units.
+pub type Metres = units.Metres
+pub type Position = units.Position
+pub type Distance = units.Distance
+pub type Length = units.Length
+pub type Millimetres = units.Millimetres
+pub type Measurement = units.Measurement
+pub type Allowance = units.Allowance
+pub type Speed = units.Speed
+pub type Days = standard.Days
