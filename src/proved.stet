@@ -3,11 +3,13 @@
 import time
 import ./assessment { Clearance, assess }
 import ./coverage { is_listed, is_measured, is_unmeasured }
+import ./defects { Defect }
 import ./evidence { Observation, affects, is_bad, is_faulty, shows }
 import ./standard { Check, Fault, Standard }
 import ./stretch { is_covered }
 import ./survey { Reading, Survey }
 import ./units { Metres, Millimetres, Position }
+import ./zones { margins_are_protected }
 
 // Says that the track is closed, or that the tables allow this deviation at this speed or more.
 pub spec fn is_safe(
@@ -95,6 +97,48 @@ pub proof fn never_too_fast_on_a_twist(
   }
 
   never_too_fast(survey, standard, seen, position)
+}
+
+// A defect's speed also holds for the margin on each side of it, as far as the line goes.
+pub proof fn never_too_fast_in_a_margin(
+  survey: Survey,
+  standard: Standard,
+  defect: Defect,
+  position: Position,
+) {
+  require survey.line.from <= position < survey.line.to
+  require defect.stretch.from - standard.zones.margin
+    <= position
+    < defect.stretch.to + standard.zones.margin
+
+  claim if assess(survey, standard) returns assessment and assessment.defects().has(defect) {
+    assessment.clearance_at(position) is :measured(speed) | :unmeasured(speed)
+      and speed <= defect.grade.speed
+  }
+
+  if assess(survey, standard) returns assessment
+      and assessment.defects().has(defect)
+      and defect.grade.speed < survey.line.speed {
+    margins_are_protected(
+      assessment.zones,
+      survey.line,
+      assessment.defects(),
+      standard.zones,
+      defect,
+      position,
+    )
+  }
+}
+
+// Trams are only ever slowed to a speed that one of the zone's own defects needs.
+pub proof fn never_slowed_without_cause(survey: Survey, standard: Standard) {
+  claim if assess(survey, standard) returns assessment {
+    every zone in assessment.zones {
+      any index in zone.to_fix {
+        assessment.defects().get(index) is some(defect) and defect.grade.speed == zone.speed
+      }
+    }
+  }
 }
 
 // Track is never passed if it's affected by a deviation that's out of tolerance.

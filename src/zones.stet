@@ -80,6 +80,26 @@ pub fn plan_zones(line: Line, defects: [Defect], rules: ZoneRules) -> List<Zone>
   zones
 }
 
+// Each defect that's too bad for the line's speed is protected for the margin on each side of it.
+pub proof fn margins_are_protected(
+  zones: [Zone],
+  line: Line,
+  defects: [Defect],
+  rules: ZoneRules,
+  defect: Defect,
+  at: Metres,
+) {
+  require are_zones_for(zones, line, defects, rules), defects.has(defect)
+  require line.stretch().covers(at), defect.grade.speed < line.speed
+  require defect.stretch.from - rules.margin <= at < defect.stretch.to + rules.margin
+
+  claim any zone in zones { zone.stretch.covers(at) and zone.speed <= defect.grade.speed }
+
+  limits = zones.map(zone => Limit { stretch: zone.stretch, speed: zone.speed })
+  prove demand_of(defect, line, rules).stretch.covers(at)
+  prove is_held_to(limits, at, defect.grade.speed)
+}
+
 // Once some of the defects are fixed, all of a zone returns to the line's speed exactly if none
 // that it lists is left. That includes fixing none, so no list is empty.
 pub proof fn fixing_lifts(
@@ -125,12 +145,20 @@ pub proof fn fixing_lifts(
   }
 }
 
-fn whole_line(line: Line) -> Limit { Limit { stretch: line.stretch(), speed: line.speed } }
+// The claims about zones call this and `demand_of`, so each has to say what it returns.
+fn whole_line(line: Line) -> Limit {
+  claim result.stretch.from == line.from and result.stretch.to == line.to
+  claim result.speed == line.speed
+
+  Limit { stretch: line.stretch(), speed: line.speed }
+}
 
 fn demand_of(defect: Defect, line: Line, rules: ZoneRules) -> Limit {
   require line.stretch().contains(defect.stretch)
 
   claim never panics
+  claim result.speed == defect.grade.speed
+  claim result.stretch == cordon(defect.stretch, line.stretch(), rules)
 
   Limit { stretch: cordon(defect.stretch, line.stretch(), rules), speed: defect.grade.speed }
 }
