@@ -116,3 +116,19 @@ test "the shortest chord has the right versine on the longest transition" {
     expect line.versine_at(curve.to - Metres(metres_left)) == 0.13
   }
 }
+
+// No track bends more than a circle whose radius is the chord, where the versine is 0.134 of it.
+test "the tightest curves have a versine, at every scale that's accepted" {
+  chord: Length = each(0.001, 0.003, 10, 10_000_000)
+  end: Position = each(0.001, 7, 10_000_000)
+  shared: Distance = each(0, 0.001, end)
+  curves = [
+    Curve { from: -end, to: shared, direction: :left, radius: chord, transition_out: shared },
+    Curve { from: 0, to: end, direction: :right, radius: chord, transition_in: shared },
+  ]
+
+  line = Line { from: -10_000_000, to: 10_000_000, speed: 50, gauge: 1435, chord, curves }
+  for at in [line.from, -end, -0.001, 0, 0.001, shared, end - 0.001, end, line.to] {
+    expect F64(line.versine_at(at)).abs() <= 134.0 * F64(chord)
+  }
+}
