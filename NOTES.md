@@ -9,6 +9,21 @@
   causes both. That errs toward an earlier repair.
 - **Does the line speed vary along a line?** A survey has one line speed. A zone is a ceiling on top
   of any permanent limit, such as a curve's, and never replaces a lower one.
+- **Which rail is the versine measured on?** A curve's `radius_m` is taken to be that rail's. If it's
+  the centre line's, perfect track on a 25 m curve reads about 15 mm out on a 10 m chord, one way on
+  each rail. The alternative is to name the rail, and allow for half the gauge.
+- **May readings be further apart than the shortest twist length?** They may, if `max_spacing_m`
+  says so, and the cant between them is taken to change steadily. With readings every 5 m, a 15 mm
+  step counts as 6 mm over 2 m, and can be passed. The alternative is to refuse such a standard, or
+  to list that track as unmeasured for twist.
+- **Is the track beside a gap measured for twist?** It is, if its own run of cant is long enough,
+  though a twist with one end in the gap can't be seen. A 20 mm change of cant across a 7 m gap gives
+  no defect, and only the gap fails. The alternative is to widen each gap by the longest twist length.
+- **Should a twist's zone also list the cant defect that causes it?** It lists only defects that are
+  too bad for the line's speed. Levelling just the twists at the ends of a long, mild cant defect
+  moves them along it, so the next survey still has a zone.
+- **Does track go on past the ends of a survey?** Zones and their margins stop there, so if a line is
+  surveyed in parts, a defect near a join restricts nothing in the next part.
 
 ## Rules that must always hold
 1. A tram is never allowed over a defect faster than the operator's table permits, and where defects
@@ -21,13 +36,15 @@
 
 ## Other rules
 - A value that's exactly on a limit is within it.
+- Other columns in the readings are ignored, but an unknown field in the JSON is refused.
 - A stretch includes its start but not its end. The line's very end goes with the track before it.
 - A bad reading affects the track as far as the reading on each side, up to `max_spacing_m` away. A
   bad twist affects its whole length as well.
 - Bad readings of one fault are one defect where that track overlaps, even across a short gap. Wide
   and tight gauge are one fault, and so is twist over every length.
 - A defect's worst reading is the one in the worst band, then the largest, then the first. Bands
-  with the same speed and urgency count as one.
+  with the same speed and urgency count as one. If twists over two lengths still tie, either is
+  named.
 - The designed versine is what a real chord would show: the distance from its middle to the rail,
   square to the chord. A curve whose radius is less than the chord is refused.
 - Twist includes a transition's designed ramp. Cant between readings is interpolated, and the twist

@@ -97,9 +97,10 @@ reading and the track that it affects, and src/proved.stet has the harm that's r
 - **Repairs.** A defect goes up one urgency, as far as immediate, exactly when a different fault
   overlaps it, and lists exactly those defects. Its deadline is the table's for that urgency, and is
   never later than any of its bad readings allows.
-- **Zones.** They never overlap, and merging never raises a speed. Each has the speed of a defect that
-  it lists, and is at least `shortest_m` long, or is the whole line. Track that needs one speed for
-  that long, counting margins and signs, gets exactly that speed, and no zone if it's the line's.
+- **Zones.** They never overlap, and merging never raises a speed. A defect's speed holds for its
+  margin too, as far as the line goes. Each zone has the speed of a defect that it lists, and is at
+  least `shortest_m` long, or is the whole line. Track that needs one speed for that long, counting
+  margins and signs, gets exactly that speed, and no zone if it's the line's.
 - **Lifting.** Fixing a zone's listed defects returns all of it to the line's speed, and leaving any
   of them doesn't. That takes a repair to remove its own defect and change no other.
 - **Unmeasured track.** The list is exact to the millimetre for all five faults, including runs of
@@ -108,6 +109,8 @@ reading and the track that it affects, and src/proved.stet has the harm that's r
 - **Passing.** Track is passed exactly where it has no defect, zone or gap, so a sound line that's
   fully measured is passed. `Survey` and `assess` refuse only a reading that's off the line or
   repeated, a line that's too fast for the tables, or a date too near the calendar's end.
+- **Asking for a speed.** `clearance_at` takes at most 200 steps, however many zones and gaps
+  there are.
 
 ## Where the proofs stop
 - They take the design as given. The gauge, cant and versine that a curve should have are only tested.
@@ -125,8 +128,9 @@ reading and the track that it affects, and src/proved.stet has the harm that's r
 - The order of the unmeasured list, and that faults with the same gap share an entry.
 
 Whole assessments are compared with a slow model, on random curves, spacings, standards and line
-speeds, and both reports of such surveys are read back. A script runs a million readings, which take
-under a second, or about 3 s and 850 MB if nearly all of them are bad.
+speeds, and both reports of such surveys are read back. The model builds the track's shape and lays a
+chord on it, and the versines agree to 0.01 mm. A script runs a million readings, which take about a
+second, or about 3 s and 850 MB if nearly all of them are bad.
 
 ## What's checked at run time
 The rules that a line and a standard have to meet, and the range of each number, are checked as
