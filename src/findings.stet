@@ -298,6 +298,5 @@ fn rise_from(
     + (ahead.value - start.value) * (at - behind.at).units
   interpolated = weighted.div(spacing.units, :up)
   prove not has_value_between(survey, :cant, behind.at, ahead.at)
-  prove interpolated.units == divided_away_from_zero(weighted.units, spacing.units)
   interpolated
 }

@@ -96,6 +96,8 @@ pub proof fn margins_are_protected(
   claim any zone in zones { zone.stretch.covers(at) and zone.speed <= defect.grade.speed }
 
   limits = zones.map(zone => Limit { stretch: zone.stretch, speed: zone.speed })
+
+  // The defect's demand covers its margin, and the zones meet every demand.
   prove demand_of(defect, line, rules).stretch.covers(at)
   prove is_held_to(limits, at, defect.grade.speed)
 }
