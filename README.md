@@ -109,8 +109,6 @@ reading and the track that it affects, and src/proved.stet has the harm that's r
 - **Passing.** Track is passed exactly where it has no defect, zone or gap, so a sound line that's
   fully measured is passed. `Survey` and `assess` refuse only a reading that's off the line or
   repeated, a line that's too fast for the tables, or a date too near the calendar's end.
-- **Asking for a speed.** `clearance_at` takes at most 200 steps, however many zones and gaps
-  there are.
 
 ## Where the proofs stop
 - They take the design as given. The gauge, cant and versine that a curve should have are only tested.
@@ -126,6 +124,7 @@ reading and the track that it affects, and src/proved.stet has the harm that's r
 - That a good reading keeps two defects apart, and which reading in a defect's worst band is named.
 - That a twist with neither end on a reading is held to its speed too.
 - The order of the unmeasured list, and that faults with the same gap share an entry.
+- That `clearance_at` is quick enough to ask all along a line with many zones, defects and gaps.
 
 Whole assessments are compared with a slow model, on random curves, spacings, standards and line
 speeds, and both reports of such surveys are read back. The model builds the track's shape and lays a

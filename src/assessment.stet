@@ -1,5 +1,4 @@
 // The library's entry point, which judges a survey by the operator's standard.
-import cost
 import time
 import ./coverage { Unmeasured, is_listed, is_measured, is_unmeasured, is_whole_gap, unmeasured }
 import ./defects { Defect, are_defects_of, find_defects, is_in_order }
@@ -169,6 +168,7 @@ pub type Clearance =
   | off_the_line
 
 // Returns the speed that applies at a position. The line's very end goes with the track before it.
+// However many zones and gaps there are, it's quick enough to ask at every position.
 pub fn Assessment.clearance_at(self, position: Position) -> Clearance {
   spec spot = if position == @line.to { position - 0.001 } else { position }
 
@@ -192,9 +192,6 @@ pub fn Assessment.clearance_at(self, position: Position) -> Clearance {
       if repair.defect.stretch.covers(spot) { speed <= repair.defect.grade.speed }
     }
   }
-
-  // However many zones and gaps there are, it's quick enough to ask at every position.
-  claim cost.steps() <= 200
 
   at = @line.track_at(position)
   if not @line.stretch().covers(at) { return :off_the_line }

@@ -58,3 +58,15 @@ test "the speed can be asked all along a long line with many zones and gaps" {
   expect clearances.count(clearance => clearance == :unmeasured(50)) == 200_000
   expect clearances.count(clearance => clearance == :measured(50)) == 600_000
 }
+
+// So would copying the zone's list.
+test "the speed can be asked all along a zone that lists many defects" {
+  var readings = perfect_readings(240_000)
+  for metre in 1..240_000 by 2 { readings[metre].gauge = 1460 }
+
+  assessment = assess(survey_of(240_000, readings), sample_standard())
+  expect assessment.zones.map(zone => zone.to_fix.size) == [120_000]
+  for step in 0..2_400_000 {
+    expect assessment.clearance_at(Metres.units(100 * step)) == :measured(10)
+  }
+}
