@@ -22,6 +22,12 @@ fn refused(message: Str) -> CommandResult {
   CommandResult { exit_code: 2, stderr: "trambands: {message}\n" }
 }
 
+// Returns the rows of one of the report's tables, without its headings.
+fn rows_under(title: Str, result: CommandResult) -> List<Text> {
+  rest = result.stdout.cut_text("\n{title}\n").1 else panic("the report has no {title}")
+  rest.cut_text("\n\n").0.lines()[1..].map(row => "{row}")
+}
+
 test "the example's report" with scenarios {
   with_example(() => {
     expect run_command(command) == CommandResult { exit_code: 1, stdout: example_report }
@@ -91,5 +97,53 @@ test "a missing file, or a date that can't be used, is refused" with scenarios {
     expect run_command(command.replace("2027-01-05", "9999-12-31"))
       == refused("a repair deadline is beyond the end of the calendar")
     expect run_command(command.replace("2027-01-05", "2027-02-30")).exit_code == 2
+  })
+}
+
+const short_line = `{"from_m":0,"to_m":40,"speed_kmh":50,"gauge_mm":1435,"chord_m":10}`
+
+// Reads `short_line` where its cant steps up by 15 mm, just after 20 m.
+fn readings_of_step(spacing: Int) -> Text {
+  rows = List.filled_by(40 / spacing + 1, index => {
+    at = index * spacing
+    "{at},1435,{if at <= 20 { -7.5 } else { 7.5 }},0,0\n"
+  })
+
+  header + rows.join("")
+}
+
+fn with_spacing(standard: Str, spacing: Str) -> Text {
+  standard.replace(`"max_spacing_m": 2,`, "\"max_spacing_m\": {spacing},")
+}
+
+fn standard_with_longest_twist_first() -> Text {
+  var standard: Text = example_standard
+  for (short, long) in [(2, 6), (8, 16), (11, 22), (13, 28), (16, 34)] {
+    standard = standard.replace("[{short}, {long}]", "[{long}, {short}]")
+  }
+
+  standard
+}
+
+test "a standard is refused if its readings could be too far apart to show a twist" with scenarios {
+  standard = each(Text(example_standard), standard_with_longest_twist_first())
+  spacing = each("5", "2.001")
+  with_example(() => {
+    write_file("line.json", short_line)
+    write_file("standard.json", with_spacing(standard, spacing))
+    write_file("readings.csv", readings_of_step(5))
+    expect run_command(command)
+      == refused("standard.json: max_spacing_m can't be greater than the shortest twist length")
+  })
+}
+
+test "readings that are exactly the shortest twist length apart show a twist" with scenarios {
+  with_example(() => {
+    write_file("line.json", short_line)
+    write_file("readings.csv", readings_of_step(2))
+    result = run_command(command)
+    expect result.exit_code == 1
+    expect rows_under("Defects", result)
+      == ["D1  twist  18 to 24   +15 mm over 2 m from 20  10 km/h  urgent   2027-01-12"]
   })
 }
