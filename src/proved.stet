@@ -2,9 +2,9 @@
 // or an engineer is told.
 import time
 import ./assessment { Clearance, assess }
-import ./coverage { is_listed, is_measured, is_unmeasured }
+import ./coverage { is_between_values, is_listed, is_measured, is_unmeasured }
 import ./defects { Defect }
-import ./evidence { Observation, affects, is_bad, is_faulty, shows }
+import ./evidence { Observation, affects, has_value_between, is_bad, is_faulty, shows }
 import ./standard { Check, Fault, Standard }
 import ./stretch { is_covered }
 import ./survey { Reading, Survey }
@@ -154,6 +154,30 @@ pub proof fn bad_track_is_never_passed(
   claim if assess(survey, standard) returns assessment {
     not is_covered(assessment.passed, at) and not assessment.is_passed()
   }
+}
+
+// A twist can hide in track that goes further than a twist length without a value for cant.
+// Whatever the standard says, such track is listed as unmeasured for twist, and is never passed.
+pub proof fn unseen_twist_is_never_passed(
+  survey: Survey,
+  standard: Standard,
+  from: Position,
+  to: Position,
+  position: Position,
+) {
+  require survey.line.from <= from <= position < to <= survey.line.to
+  require not has_value_between(survey, :cant, from, to)
+  require any length in standard.twist_lengths { length < to - from }
+
+  claim if assess(survey, standard) returns assessment {
+    is_listed(assessment.unmeasured, :twist, position)
+      and assessment.clearance_at(position) is :unmeasured(_)
+      and not is_covered(assessment.passed, position)
+      and not assessment.is_passed()
+  }
+
+  prove not is_between_values(survey.readings, :cant, standard.max_spacing, position)
+  prove is_unmeasured(survey, standard, :twist, position)
 }
 
 // A bad reading's repair is never due later than its band allows, or than the next urgency up
