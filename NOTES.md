@@ -12,10 +12,6 @@
 - **Which rail is the versine measured on?** A curve's `radius_m` is taken to be that rail's. If it's
   the centre line's, perfect track on a 25 m curve reads about 15 mm out on a 10 m chord, one way on
   each rail. The alternative is to name the rail, and allow for half the gauge.
-- **May readings be further apart than the shortest twist length?** They may, if `max_spacing_m`
-  says so, and the cant between them is taken to change steadily. With readings every 5 m, a 15 mm
-  step counts as 6 mm over 2 m, and can be passed. The alternative is to refuse such a standard, or
-  to list that track as unmeasured for twist.
 - **Is the track beside a gap measured for twist?** It is, if its own run of cant is long enough,
   though a twist with one end in the gap can't be seen. A 20 mm change of cant across a 7 m gap gives
   no defect, and only the gap fails. The alternative is to widen each gap by the longest twist length.
@@ -33,6 +29,8 @@
 4. No bad reading is lost: each is part of a defect that's at least as strict and as urgent.
 5. Where different faults coincide, each becomes more urgent, and no repair is put off by that.
 6. Fixing the defects that are listed for a zone lifts it, and fixing fewer doesn't.
+7. Track is never passed for twist between readings that are further apart than the shortest twist
+   length.
 
 ## Other rules
 - A value that's exactly on a limit is within it.

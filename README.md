@@ -58,7 +58,7 @@ all other track is taken to be straight.
 
 | Field | Meaning |
 |-|-|
-| `max_spacing_m` | Track between values that are further apart than this is unmeasured |
+| `max_spacing_m` | Track between values that are further apart than this is unmeasured. It can't be greater than the shortest twist length |
 | `twist_lengths_m` | The lengths to take twist over. Each `twist_mm` has a limit for each |
 | `tolerances` | A deviation from the design that's beyond these is a defect |
 | `bands` | From best to worst. The first whose limits a deviation is within gives its speed and urgency. Beyond the last, the track is closed and the repair is immediate |
@@ -105,7 +105,8 @@ reading and the track that it affects, and src/proved.stet has the harm that's r
   of them doesn't. That takes a repair to remove its own defect and change no other.
 - **Unmeasured track.** The list is exact to the millimetre for all five faults, including runs of
   cant that are too short for twist, and each entry is a whole gap. Such track is never passed, and
-  `clearance_at` never calls it measured.
+  `clearance_at` never calls it measured. Whatever the standard, track that goes further than its
+  shortest twist length without a value for cant is unmeasured for twist.
 - **Passing.** Track is passed exactly where it has no defect, zone or gap, so a sound line that's
   fully measured is passed. `Survey` and `assess` refuse only a reading that's off the line or
   repeated, a line that's too fast for the tables, or a date too near the calendar's end.
@@ -133,4 +134,5 @@ second, or about 3 s and 850 MB if nearly all of them are bad.
 
 ## What's checked at run time
 The rules that a line and a standard have to meet, and the range of each number, are checked as
-they're read or built.
+they're read or built. Reading one that breaks a rule fails with the reason, and building one in code
+panics.

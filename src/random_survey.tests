@@ -59,8 +59,9 @@ fn Dice.standard(edit self) -> Standard {
   }
 
   days = List.filled_by(4, _ => @number(0, 400)).sorted()
+  shortest_twist = twist_lengths.min() else panic("there's at least one twist length")
   Standard {
-    max_spacing: @distance(1, 3),
+    max_spacing: @distance(1, min(shortest_twist, 3)),
     twist_lengths,
     tolerances,
     bands,

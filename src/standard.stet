@@ -64,7 +64,10 @@ pub data Standard {
     "a band's limits can't be tighter than the tolerances",
     every later in 0..bands.size {
       every earlier in 0..later { bands[later].can_follow(bands[earlier]) }
-    }, "each band must be no faster, no less urgent and no tighter than the one before it"
+    }, "each band must be no faster, no less urgent and no tighter than the one before it",
+    // Cant is interpolated between readings, so a wider spacing would smooth a twist away.
+    twist_lengths.all(length => max_spacing <= length),
+    "max_spacing_m can't be greater than the shortest twist length"
 
 pub Limits is Json {
   wide_gauge as "wide_gauge_mm"

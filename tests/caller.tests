@@ -1,7 +1,9 @@
 // Uses the library by its name, and so sees only what another project would.
 import json
+import sim
+import tasks
 import time
-import trambands { Line, Standard, Survey, assess, json_report, read_csv, text_report }
+import trambands { Length, Line, Standard, Survey, assess, json_report, read_csv, text_report }
 
 const example_line: Str = embed "../example/line.json"
 const example_standard: Str = embed "../example/standard.json"
@@ -20,4 +22,20 @@ test "another project can assess the example, and read the answers" {
   expect assessment.unmeasured[1].faults == [:alignment]
   expect text_report(assessment) == example_report
   expect json_report(assessment).contains(`"is_passed":false`)
+}
+
+test "another project can't build a standard whose spacing is more than a twist length" {
+  standard = json.decode_strict<Standard>(example_standard)
+  twist_lengths: List<Length> = each([2, 6], [6, 2], [2, 2])
+  max_spacing: Length = each(1.999, 2, 2.001, 5, 7)
+
+  sim.allow_panics(1)
+  is_built = tasks.isolated(() => {
+    _ = Standard { ..standard, max_spacing, twist_lengths }
+    true
+  }) catch tasks.StopReport(_) {
+    false
+  }
+
+  expect is_built == (max_spacing <= 2)
 }
