@@ -65,7 +65,18 @@ all other track is taken to be straight.
 | `repair_days` | The days from the survey that each urgency allows |
 | `zones` | The margin around a defect, the interval at which signs go, and the shortest zone or gap between zones |
 
-[NOTES.md](NOTES.md) has the finer rules, and the open questions.
+[NOTES.md](NOTES.md) has the finer rules.
+
+## Limits to allow for
+- **Permanent speed limits.** A survey has one line speed. A zone never replaces a lower permanent
+  limit, such as a curve's, so keep to whichever is slower.
+- **Twist beside a gap.** Gaps keep their exact endpoints, and aren't widened for twist. A twist with
+  one end in a gap isn't seen, even though the track at its other end may be passed.
+- **Lifting a zone.** A zone lists only defects that are too bad for the line's speed, so it may leave
+  out the mild cant defect that causes a twist. A repair that just moves the twist along hasn't
+  fixed it.
+- **A survey's ends.** Zones stop there, and so do their margins. Where a line is surveyed in parts,
+  the parts should overlap.
 
 ## Using the library
 Add this folder to your project with `stet add DIR tram/trambands`. [trambands.stet](trambands.stet)
