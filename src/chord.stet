@@ -4,20 +4,21 @@
 // the end that's further. Curvature is 1 / radius, and is positive on a right-hand curve.
 pub data Bend { length: F64, near: F64, far: F64 }
 
-// Returns how far the rail is from the middle of a chord, measured square to the chord. The bends
-// lead away from that point on the rail, in each direction. They have to go on for a chord's
-// length, and have no radius that's less than it.
-pub fn versine(behind: [Bend], ahead: [Bend], chord: F64) -> F64 {
+// Returns how far the rail is from the middle of a chord, measured square to the chord. The rail
+// runs parallel to the bends, `rail_offset` to their right, and they lead away in each direction
+// from abreast of that point. The rail has to go on for a chord's length, and have no radius that's
+// less than it.
+pub fn versine(behind: [Bend], ahead: [Bend], chord: F64, rail_offset: F64) -> F64 {
   half = chord / 2.0
 
   // Each end slides along the rail until it's half a chord from the middle. No rail is steep to the
   // chord, so each round removes most of the error, and 40 are more than a float's precision needs.
-  var to_back = half, to_front = half, offset = 0.0
+  var to_back = half, to_front = half, height = 0.0
   for _ in 0..40 {
-    back = follow(behind, to_back).mirrored()
-    front = follow(ahead, to_front)
+    back = follow(behind, rail_offset, to_back).mirrored()
+    front = follow(ahead, rail_offset, to_front)
     along = front.plus(back.times(-1.0)).direction()
-    offset = front.dot(along.turned_right())
+    height = front.dot(along.turned_right())
 
     (back_short, front_short) = (half + back.dot(along), half - front.dot(along))
     if back_short.abs() + front_short.abs() < chord * 1e-13 { break }
@@ -25,14 +26,17 @@ pub fn versine(behind: [Bend], ahead: [Bend], chord: F64) -> F64 {
     to_front += front_short
   }
 
-  offset
+  height
 }
 
-// Returns where the rail gets to, after a distance along these bends.
-fn follow(bends: [Bend], distance: F64) -> Vector {
-  var place = zero, heading = Vector { forward: 1.0, right: 0.0 }, remaining = distance
+// Returns where the rail gets to, after a distance that's measured along the rail itself.
+fn follow(bends: [Bend], rail_offset: F64, distance: F64) -> Vector {
+  // This steps across from the rail to the bends, follows them, and steps back.
+  var place = Vector { forward: 0.0, right: -rail_offset }
+  var heading = Vector { forward: 1.0, right: 0.0 }, remaining = distance
   for bend in bends {
-    length = min(bend.length, remaining)
+    along_rail = min(bend.rail_length(rail_offset), remaining)
+    length = bend.length_beside(rail_offset, along_rail)
     turn = bend.near * length
     tightening = (bend.far - bend.near) * length / bend.length * length
 
@@ -48,11 +52,24 @@ fn follow(bends: [Bend], distance: F64) -> Vector {
       heading = heading.plus(term)
     }
 
-    remaining -= length
-    if remaining == 0.0 { return place }
+    remaining -= along_rail
+    if remaining == 0.0 { return place.plus(heading.turned_right().times(rail_offset)) }
   }
 
   panic("the bends go further than the chord")
+}
+
+// Each metre of a bend has `1 - rail_offset * curvature` metres of rail beside it.
+fn Bend.rail_length(self, rail_offset: F64) -> F64 {
+  @length * (1.0 - rail_offset * (@near + @far) / 2.0)
+}
+
+// Returns how much of the bend, from its near end, has this much rail beside it. That's the x for
+// which `along_rail = rate * x + growth * x² / 2`, in a form that also holds if `growth` is 0.
+fn Bend.length_beside(self, rail_offset: F64, along_rail: F64) -> F64 {
+  rate = 1.0 - rail_offset * @near
+  growth = rail_offset * (@near - @far) / @length
+  2.0 * along_rail / (rate + (rate * rate + 2.0 * growth * along_rail).sqrt())
 }
 
 // As seen from the rail at the chord's middle.

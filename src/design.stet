@@ -99,7 +99,7 @@ pub fn Line.versine_at(self, at: Position) -> Millimetres {
 
   behind =
     @bends(at - @chord, at).reversed().map(bend => Bend { ..bend, near: bend.far, far: bend.near })
-  metres = versine(behind, @bends(at, at + @chord), F64(@chord))
+  metres = versine(behind, @bends(at, at + @chord), F64(@chord), 0.0)
   Millimetres.from_float(metres * 1000.0, :half_even)
     else panic("a versine is shorter than its chord")
 }
