@@ -54,6 +54,17 @@ transitions may be left out. For a compound or reverse curve, overlap two curves
 transition that they share. If a survey starts or ends in a curve, give the curve's real ends, since
 all other track is taken to be straight.
 
+The chord is laid on one rail, so there are two ways to give a radius.
+
+- **The centre line's,** as on most drawings. Set the line's `versine_rail` to `"left"` or `"right"`,
+  for the rail that's measured all along the line. Radii, transitions and all positions are then the
+  centre line's, and that rail runs half of `gauge_mm` to its side, whatever the widening and cant. So
+  the left rail is the outer one on a right-hand curve, and the inner one on a left-hand curve.
+- **The measured rail's.** Leave `versine_rail` out, and give that rail's own radius as `radius_m`.
+
+On a 25 m curve with a 10 m chord, the two differ by about 15 mm of versine. A curve is refused if
+`radius_m`, or the named rail's radius, is less than the chord.
+
 **The standard** holds the operator's tables.
 
 | Field | Meaning |

@@ -35,12 +35,17 @@ pub data Line {
   gauge: Measurement,
   chord: Length,             // The chord on which versines are measured.
   curves: List<Curve> = [],  // The rest of the line is straight.
+  // The rail that the chord is laid on. If it's given, the curves and all positions are the centre
+  // line's. Otherwise they're the measured rail's.
+  versine_rail: Direction? = none,
 }
   where from < to, "must start before it ends",
     speed > 0, "needs a speed above 0",
     curves.all(curve => curve.radius >= chord), "a curve's radius can't be less than the chord",
     every i in 1..curves.size { curves[i].can_follow(curves[i - 1]) },
-    "curves must be in order, and may overlap only by sharing a whole transition"
+    "curves must be in order, and may overlap only by sharing a whole transition",
+    curves.all(curve => curve.rail_radius(versine_rail, gauge) >= chord),
+    "a curve's radius on the versine_rail can't be less than the chord"
 
 pub Curve is Json {
   from as "from_m"
@@ -95,13 +100,30 @@ pub fn Line.cant_at(self, at: Position) -> Millimetres {
 // gets there, so going by the curvature at `at` alone would find a defect at each end of each
 // curve.
 pub fn Line.versine_at(self, at: Position) -> Millimetres {
-  if @curves_between(at - @chord, at + @chord).is_empty() { return 0 }
+  // A chord's length of rail turns by a radian at most, so the centre line beside it is longer by
+  // no more than the rail's offset.
+  offset = rail_offset(@versine_rail, @gauge)
+  reach = @chord + in_whole_millimetres(offset.abs(), :up)
+  if @curves_between(at - reach, at + reach).is_empty() { return 0 }
 
   behind =
-    @bends(at - @chord, at).reversed().map(bend => Bend { ..bend, near: bend.far, far: bend.near })
-  metres = versine(behind, @bends(at, at + @chord), F64(@chord), 0.0)
+    @bends(at - reach, at).reversed().map(bend => Bend { ..bend, near: bend.far, far: bend.near })
+  metres = versine(behind, @bends(at, at + reach), F64(@chord), F64(offset))
   Millimetres.from_float(metres * 1000.0, :half_even)
     else panic("a versine is shorter than its chord")
+}
+
+// In metres, with enough places to hold half of any gauge exactly.
+type Offset = Decimal(6)
+
+// Returns how far the measured rail is to the right of the line that the curves describe.
+fn rail_offset(rail: Direction?, gauge: Measurement) -> Offset {
+  half_gauge = Offset.units(gauge.units * 10 / 2)
+  if rail is some(side) { half_gauge * side.sign } else { 0 }
+}
+
+fn in_whole_millimetres(offset: Offset, rounding: Round) -> Metres {
+  Metres.from_decimal(offset, rounding) else panic("dropping places can't overflow")
 }
 
 // Returns the track between two points, cut wherever a curve or a transition starts or ends.
@@ -137,6 +159,11 @@ fn Line.curves_between(self, from: Metres, to: Metres) -> [Curve] {
 fn Curve.can_follow(self, earlier: Curve) -> Bool {
   overlap = earlier.to - @from
   overlap <= 0 or (overlap == earlier.transition_out and overlap == @transition_in)
+}
+
+// This rounds down, so a rail that's even slightly tighter than a chord counts as tighter.
+fn Curve.rail_radius(self, rail: Direction?, gauge: Measurement) -> Metres {
+  @radius + in_whole_millimetres(-rail_offset(rail, gauge) * @direction.sign, :floor)
 }
 
 // Returns as much of `full` as the curve has built up at a position on it.

@@ -132,3 +132,39 @@ test "the tightest curves have a versine, at every scale that's accepted" {
     expect F64(line.versine_at(at)).abs() <= 134.0 * F64(chord)
   }
 }
+
+test "each rail has its own versine through a reverse curve" {
+  first = Curve {
+    from: 10,
+    to: 55,
+    direction: :right,
+    radius: 25,
+    transition_in: 10,
+    transition_out: 10,
+  }
+
+  line = Line {
+    ..line_with([first, Curve { ..first, from: 45, to: 90, direction: :left }]),
+    to: 100,
+  }
+
+  positions: List<Position> = [0, 15, 30, 50, 70, 85]
+  expect positions.map(at => Line { ..line, versine_rail: :left }.versine_at(at))
+    == [0, 246.30, 490.73, -3.60, -520.35, -255.37]
+  expect positions.map(at => Line { ..line, versine_rail: :right }.versine_at(at))
+    == [0, 255.37, 520.35, 3.60, -490.73, -246.30]
+}
+
+test "a curve is refused if the centre line or the named rail is tighter than the chord" {
+  (inner, outer) = each((Direction.right, Direction.left), (Direction.left, Direction.right))
+  curve = Curve { from: -20, to: 60, direction: inner, radius: 25 }
+  (versine_rail, gauge, enough, too_tight, reason) = each(
+    (inner, "1435", "10.718", "10.717", "radius on the versine_rail can't be less"),
+    (inner, "1000", "10.5", "10.499", "radius on the versine_rail can't be less"),
+    (inner, "1000.01", "10.501", "10.5", "radius on the versine_rail can't be less"),
+    (outer, "1435", "10", "9.999", "radius can't be less"),
+  )
+  written = json.encode(Line { ..line_with([curve]), versine_rail }).replace("1435.00", gauge)
+  expect json.decode_strict<Line>(written.replace("25.000", enough)) succeeds
+  expect refusal<Line>(written.replace("25.000", too_tight)).contains(reason)
+}

@@ -3,11 +3,11 @@
 import time
 import ./assessment { Assessment, assess }
 import ./design { Curve, Line }
-import ./fixtures { between }
+import ./fixtures { between, survey_date }
 import ./random_survey { random_survey }
 import ./standard { Check, Fault, Limits, Standard }
 import ./stretch { Stretch }
-import ./survey { Reading }
+import ./survey { Reading, Survey }
 import ./units { Metres, Millimetres }
 
 type Model { line: Line, standard: Standard, readings: List<Reading> }
@@ -86,6 +86,17 @@ fn Model.curvature(self, at: F64) -> F64 {
   @line.curves.sum(curve => F64(sign_of(curve)) * built_up(curve, at) / F64(curve.radius))
 }
 
+// Returns how many metres of the measured rail are beside a metre of the line, which is the ratio
+// of their radii. The left rail is the outer one on a right-hand curve.
+fn Model.rail_per_metre(self, at: F64) -> F64 {
+  half_gauge = F64(@line.gauge) / 2000.0
+  match @line.versine_rail {
+    none => 1.0
+    some(:left) => 1.0 + half_gauge * @curvature(at)
+    some(:right) => 1.0 - half_gauge * @curvature(at)
+  }
+}
+
 // Gauss's five points, as shares of a step, and their weights.
 const gauss: [(F64, F64)] = [
   (0.046910077030668004, 0.11846344252809454),
@@ -95,7 +106,7 @@ const gauss: [(F64, F64)] = [
   (0.953089922969332, 0.11846344252809454),
 ]
 
-// Lays the track from one position to another, and returns how far forward and to the right that
+// Lays the rail from one position to another, and returns how far forward and to the right that
 // gets. Each step stops at the next corner of a curve, so its curvature changes at a steady rate.
 fn Model.lay(self, from: F64, to: F64) -> (F64, F64) {
   corners = @line.curves.flat_map(curve => [
@@ -112,8 +123,9 @@ fn Model.lay(self, from: F64, to: F64) -> (F64, F64) {
     step = stop - at
     for (share, weight) in gauss {
       angle = heading + @curvature(at + step * share / 2.0) * step * share
-      forward += weight * step * angle.cos()
-      right += weight * step * angle.sin()
+      rail = weight * step * @rail_per_metre(at + step * share)
+      forward += rail * angle.cos()
+      right += rail * angle.sin()
     }
 
     heading += @curvature(at + step / 2.0) * step
@@ -345,6 +357,16 @@ test "the design agrees with the model at every reading" (seed: u32) {
     expect Fault.all.map(fault => model.line.designed(fault, at))
       == [model.gauge(at), model.cant(at), 0, model.versine(at), none]
   }
+}
+
+test "track that's built as drawn has no alignment defect, whichever rail is measured" (seed: u32) {
+  (_, model) = drawn(seed)
+  as_drawn =
+    model.readings.map(reading => Reading { ..reading, versine: model.versine(reading.at) })
+  tolerances = Limits { ..model.standard.tolerances, alignment: 0 }
+  assessment =
+    assess(Survey(model.line, survey_date(), as_drawn), Standard { ..model.standard, tolerances })
+  expect assessment.repairs.all(repair => repair.defect.fault != :alignment)
 }
 
 test "defects and repairs agree with the model" (seed: u32) {

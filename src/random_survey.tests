@@ -33,6 +33,8 @@ fn Dice.size(edit self, low: Millimetres, high: Millimetres) -> Millimetres {
   low + @size_step * @number(0, (high - low).units / @size_step.units)
 }
 
+fn Dice.direction(edit self) -> Direction { Direction.all[@rng.below(2)] }
+
 fn Dice.looser(edit self, limits: Limits) -> Limits {
   Limits {
     wide_gauge: limits.wide_gauge + @size(0, 8),
@@ -84,19 +86,24 @@ fn Dice.line(edit self, standard: Standard) -> Line {
   to = from + if @one_in(8) { @distance(1, 15) } else { @distance(60, 150) }
   speed = standard.bands[0].speed - if @one_in(2) { 0 } else { 5 * @number(1, 4) }
   chord = @distance(2, 20)
-  Line { from, to, speed, gauge: @size(900, 1524), chord, curves: @curves(from, to, chord) }
+  versine_rail: Direction? = if @one_in(3) { none } else { @direction() }
+  straight = Line { from, to, speed, gauge: @size(900, 1524), chord, versine_rail }
+  Line { ..straight, curves: @curves(straight) }
 }
 
 // Curves may run past either end of the line, meet end to end, or share a transition. Many are
 // nearly as tight as the chord allows.
-fn Dice.curves(edit self, from: Metres, to: Metres, chord: Metres) -> List<Curve> {
+fn Dice.curves(edit self, line: Line) -> List<Curve> {
   if @one_in(4) { return [] }
 
-  var curves = List<Curve>(), start = from + @distance(-40, 40), shared: Metres = 0
-  while start <= to {
+  half_gauge = Metres.units(line.gauge.units.ceil_div(200))
+  var curves = List<Curve>(), start = line.from + @distance(-40, 40), shared: Metres = 0
+  while start <= line.to {
     transition_in = if shared > 0 { shared } else { @length_or_zero() }
     transition_out = @length_or_zero()
     end = start + max(transition_in + transition_out + @length_or_zero(), 1)
+    direction = @direction()
+    tightest = line.chord + if line.versine_rail == direction { half_gauge } else { 0 }
 
     // Cant that's built up too fast is a twist, so most curves have no more than they have room
     // for.
@@ -104,8 +111,8 @@ fn Dice.curves(edit self, from: Metres, to: Metres, chord: Metres) -> List<Curve
     curves.push(Curve {
       from: start,
       to: end,
-      direction: Direction.all[@rng.below(2)],
-      radius: @distance(chord, if @one_in(3) { chord * 2 } else { 300 }),
+      direction,
+      radius: @distance(tightest, if @one_in(3) { tightest * 2 } else { 300 }),
       cant: if @one_in(6) { @size(-20, 80) } else { @size(0, Millimetres(room / 2)) },
       widening: @size(-3, 15),
       transition_in,
