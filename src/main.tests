@@ -147,3 +147,55 @@ test "readings that are exactly the shortest twist length apart show a twist" wi
       == ["D1  twist  18 to 24   +15 mm over 2 m from 20  10 km/h  urgent   2027-01-12"]
   })
 }
+
+// Runs the command on 40 m of a 25 m curve. All its versines are `usual`, apart from the one at 20
+// m.
+fn run_on_curve(direction: Str, rail: Str?, usual: Str, at_20: Str) -> CommandResult {
+  var fields =
+    "\"curves\":[\{\"from_m\":-20,\"to_m\":60,\"direction\":\"{direction}\",\"radius_m\":25}]"
+  if rail is some(name) { fields.add(",\"versine_rail\":\"{name}\"") }
+  write_file("line.json", short_line.replace("}", ",{fields}}"))
+
+  rows =
+    List.filled_by(21, index => "{2 * index},1435,0,0,{if index == 10 { at_20 } else { usual }}\n")
+  write_file("readings.csv", header + rows.join(""))
+  run_command(command)
+}
+
+test "a perfect curve is passed on whichever rail is named" with scenarios {
+  (direction, rail, versine) = each(
+    ("right", "left", "490.73"),
+    ("right", "right", "520.35"),
+    ("left", "left", "-520.35"),
+    ("left", "right", "-490.73"),
+  )
+  with_example(() => {
+    result = run_on_curve(direction, rail, versine, versine)
+    expect result.exit_code == 0 and result.stdout.contains(": PASSED\n40 of 40 m passed\n")
+  })
+}
+
+test "if no rail is named, the radius is the measured rail's" with scenarios {
+  with_example(() => {
+    expect rows_under("Defects", run_on_curve("right", none, "490.73", "490.73"))
+      == ["D1  alignment  0 to 40    -14.37 mm at 0  30 km/h  priority  2027-02-02"]
+  })
+}
+
+test "a named rail that's out of line is restricted" with scenarios {
+  with_example(() => {
+    result = run_on_curve("right", "left", "490.73", "514")
+    expect result.exit_code == 1
+    expect rows_under("Defects", result)
+      == ["D1  alignment  18 to 22   +23.27 mm at 20  10 km/h  urgent   2027-01-12"]
+    expect rows_under("Restriction zones", result) == ["0 to 40    10 km/h  D1"]
+  })
+}
+
+test "a rail that isn't left or right is refused" with scenarios {
+  rail = each("outer", "Left", "")
+  with_example(() => {
+    expect run_on_curve("right", rail, "490.73", "490.73")
+      == refused(`line.json: "versine_rail": must be left or right`)
+  })
+}

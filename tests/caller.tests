@@ -3,7 +3,10 @@ import json
 import sim
 import tasks
 import time
-import trambands { Length, Line, Standard, Survey, assess, json_report, read_csv, text_report }
+import trambands {
+  Curve, Direction, Length, Line, Metres, Reading, Standard, Survey, assess, json_report, read_csv,
+  text_report,
+}
 
 const example_line: Str = embed "../example/line.json"
 const example_standard: Str = embed "../example/standard.json"
@@ -38,4 +41,22 @@ test "another project can't build a standard whose spacing is more than a twist 
   }
 
   expect is_built == (max_spacing <= 2)
+}
+
+test "another project can name the rail that's measured" {
+  curve = Curve { from: -20, to: 60, direction: :right, radius: 25 }
+  line = Line { from: 0, to: 40, speed: 50, gauge: 1435, chord: 10, curves: [curve] }
+  readings = List.filled_by(21, index => Reading {
+    at: Metres(2 * index),
+    gauge: 1435,
+    cant: 0,
+    top: 0,
+    versine: 490.73,
+  })
+
+  date = time.Date.of(2027, 1, 5) else panic("that's a date")
+  versine_rail: Direction? = each(none, :left, :right)
+  survey = Survey(Line { ..line, versine_rail }, date, readings)
+  assessment = assess(survey, json.decode_strict<Standard>(example_standard))
+  expect assessment.is_passed() == (versine_rail == :left)
 }
