@@ -168,3 +168,37 @@ test "a curve is refused if the centre line or the named rail is tighter than th
   expect json.decode_strict<Line>(written.replace("25.000", enough)) succeeds
   expect refusal<Line>(written.replace("25.000", too_tight)).contains(reason)
 }
+
+// A short chord on an inner rail can span many times its own length of centre line.
+test "a named rail has a versine on the tightest curves, at every scale that's accepted" {
+  chord: Length = each(0.001, 0.5, 10, 1_000_000)
+  (gauge, half_gauge) = each((2, 1), (1436, 718), (100_000, 50_000))
+  shared: Distance = each(0, 0.001, 7, 1_000_000)
+
+  // The right rail is the outer one on the first curve, and the inner one on the second.
+  (end, wider) = (Metres(10_000_000), chord + Metres.units(half_gauge))
+  curves = [
+    Curve { from: -end, to: shared, direction: :left, radius: chord, transition_out: shared },
+    Curve { from: 0, to: end, direction: :right, radius: wider, transition_in: shared },
+  ]
+  line = Line {
+    from: -end,
+    to: end,
+    speed: 50,
+    gauge: Millimetres(gauge),
+    chord,
+    curves,
+    versine_rail: :right,
+  }
+
+  (outer, inner) = (-versine_of_circle(wider, chord), versine_of_circle(chord, chord))
+  expect line.versine_at(-5_000_000) == outer and line.versine_at(5_000_000) == inner
+  for at in [-end, -0.001, 0, 0.001, shared - 0.001, shared, shared + 0.25, end - 0.001, end] {
+    expect outer <= line.versine_at(at) <= inner
+  }
+}
+
+fn versine_of_circle(radius: Metres, chord: Metres) -> Millimetres {
+  metres = F64(radius) - (F64(radius).powi(2) - (F64(chord) / 2.0).powi(2)).sqrt()
+  Millimetres.from_float(1000.0 * metres, :half_even) else panic("a versine is finite")
+}
