@@ -70,3 +70,24 @@ test "the speed can be asked all along a zone that lists many defects" {
     expect assessment.clearance_at(Metres.units(100 * step)) == :measured(10)
   }
 }
+
+test "a twist with one end in a gap isn't seen, and the gap isn't widened for it" {
+  var readings = perfect_readings(100)
+  for edit reading in readings {
+    reading.cant = if reading.at <= 50 { -10 } else if reading.at >= 57 { 10 } else { none }
+  }
+
+  assessment = assess(survey_of(100, readings), sample_standard())
+  expect assessment.repairs.is_empty() and assessment.clearance_at(53) == :unmeasured(50)
+  expect assessment.passed == [between(0, 50), between(57, 100)]
+}
+
+test "a twist's zone doesn't list the mild cant defect that causes it" {
+  var readings = perfect_readings(100)
+  for metre in 51..=100 { readings[metre].cant = 14 }
+
+  assessment = assess(survey_of(100, readings), sample_standard())
+  expect assessment.repairs.map(repair => (repair.defect.fault, repair.urgency))
+    == [(:twist, :urgent), (:cant, :priority)]
+  expect assessment.zones == [Zone { stretch: between(40, 60), speed: 30, to_fix: [0] }]
+}
