@@ -67,6 +67,8 @@ fn Bend.rail_length(self, rail_offset: F64) -> F64 {
 // Returns how much of the bend, from its near end, has this much rail beside it. That's the x for
 // which `along_rail = rate * x + growth * x² / 2`, in a form that also holds if `growth` is 0.
 fn Bend.length_beside(self, rail_offset: F64, along_rail: F64) -> F64 {
+  if rail_offset == 0.0 { return along_rail }  // This only saves time.
+
   rate = 1.0 - rail_offset * @near
   growth = rail_offset * (@near - @far) / @length
   2.0 * along_rail / (rate + (rate * rate + 2.0 * growth * along_rail).sqrt())

@@ -148,8 +148,7 @@ test "readings that are exactly the shortest twist length apart show a twist" wi
   })
 }
 
-// Runs the command on 40 m of a 25 m curve. All its versines are `usual`, apart from the one at 20
-// m.
+// Runs the command on 40 m of a 25 m curve. Its versines are `usual`, except the one at 20 m.
 fn run_on_curve(direction: Str, rail: Str?, usual: Str, at_20: Str) -> CommandResult {
   var fields =
     "\"curves\":[\{\"from_m\":-20,\"to_m\":60,\"direction\":\"{direction}\",\"radius_m\":25}]"
