@@ -1,7 +1,9 @@
 # Notes
 
 ## Open questions
-None.
+- **Should a line's `gauge_mm` have to be above 0?** It doesn't have to be. A named rail is then on
+  the centre line at a gauge of 0, and on the opposite side at -1435. Real gauge readings would close
+  such a line anyway.
 
 ## Rules that must always hold
 1. A tram is never allowed over a defect faster than the operator's table permits, and where defects

@@ -142,6 +142,8 @@ reading and the track that it affects, and src/proved.stet has the harm that's r
   and to go less than one sign interval further than it needs to.
 
 ## What's only tested
+- That track which is built as drawn has no alignment defect, whichever rail is measured, and which
+  curves are too tight for a named rail.
 - That zones end at signs, that the track between them is long enough, and that a short piece takes
   the faster of its slower neighbours' speeds.
 - That a good reading keeps two defects apart, and which reading in a defect's worst band is named.
@@ -149,10 +151,10 @@ reading and the track that it affects, and src/proved.stet has the harm that's r
 - The order of the unmeasured list, and that faults with the same gap share an entry.
 - That `clearance_at` is quick enough to ask all along a line with many zones, defects and gaps.
 
-Whole assessments are compared with a slow model, on random curves, spacings, standards and line
-speeds, and both reports of such surveys are read back. The model builds the track's shape and lays a
-chord on it, and the versines agree to 0.01 mm. A script runs a million readings, which take about a
-second, or about 3 s and 850 MB if nearly all of them are bad.
+Whole assessments are compared with a slow model, on random curves, rails, spacings, standards and
+line speeds, and both reports of such surveys are read back. The model builds the rail's shape and
+lays a chord on it, and the versines agree to 0.01 mm. A script runs a million readings, which take
+about a second, or about 3 s and 850 MB if nearly all of them are bad.
 
 ## What's checked at run time
 The rules that a line and a standard have to meet, and the range of each number, are checked as
