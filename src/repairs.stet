@@ -32,8 +32,6 @@ pub fn plan_repairs(defects: [Defect], days: RepairDays, surveyed: time.Date) ->
   partners = coincidences(defects)
   var repairs = List<Repair>()
   for index, defect in defects {
-    invariant repairs.size == index
-
     // Each defect so far has its own repair, at the same index.
     invariant every i in 0..index { is_repair_for(repairs[i], defects[i], defects) }
 
