@@ -1,9 +1,9 @@
 # Notes
 
 ## Open questions
-- **Should a line's `gauge_mm` have to be above 0?** It doesn't have to be. A named rail is then on
-  the centre line at a gauge of 0, and on the opposite side at -1435. Real gauge readings would close
-  such a line anyway.
+- **Should a carried defect keep more than its worst value?** It doesn't, since a report has no more.
+  If the standard changes, another of its readings may have become the worst, such as tight gauge
+  beside wide gauge, or twist over another length. That isn't seen until it's measured again.
 
 ## Rules that must always hold
 1. A tram is never allowed over a defect faster than the operator's table permits, and where defects
@@ -16,6 +16,11 @@
 7. Track is never passed for twist between readings that are further apart than the shortest twist
    length.
 8. Track that's built exactly as drawn has no alignment defect, whichever rail is measured.
+9. Surveying again never loses a known defect or puts off its repair. Until all its track is measured
+   and free of that fault, a listed defect continues it, and is due no later.
+10. No two defects in a report share an id, and an id that a chain of reports has used only ever goes
+    to a defect that continues it.
+11. Without a previous report, the reports say nothing of following, and number the defects from D1.
 
 ## Other rules
 - A value that's exactly on a limit is within it.
@@ -37,7 +42,7 @@
 - Twist includes a transition's designed ramp. Cant between readings is interpolated, and the twist
   is rounded up to 0.01 mm.
 - A run of cant that's shorter than the longest twist length is unmeasured for twist.
-- Unmeasured track has no speed of its own.
+- Unmeasured track has no speed of its own, though a defect that's carried on it does.
 - Gaps keep their exact endpoints, and aren't widened for twist. A twist with one end in a gap isn't
   seen.
 - A bad value counts even if the track around it is unmeasured.
@@ -56,5 +61,15 @@
 - A zone lists only defects that are too bad for the line's speed. A repair that just moves a twist
   along hasn't fixed it.
 - A curve may run past an end of the line, but a reading may not. Two readings at one position are
-  refused, and so is a line that's faster than the first band.
+  refused, and so is a line that's faster than the first band, or whose `gauge_mm` isn't above 0.
 - Positions and lengths go up to 10,000 km, and measurements and limits up to 100 m.
+- A carried defect keeps all its old track and its old worst value, even if that very spot now
+  measures well. If it ties with a new reading in band, size and position, either is named.
+- If a standard lists a carried twist's length twice, the stricter grade counts, as for a reading.
+- A deadline that was brought forward stays there, even once the urgency has dropped again.
+- When defects join, the ids that aren't taken are neither listed as cleared nor used again.
+- An id is D and a number from 1, with no sign or leading zero. A survey is refused if its `next_id`
+  would be beyond 2^63 - 1.
+- A previous report needs every field that the command writes, and either all of those that
+  `--previous` adds or none. Its defects may be in any order, and may overlap. Its speeds, urgencies,
+  statuses and other lists have to be well formed, but aren't used.
