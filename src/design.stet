@@ -41,6 +41,7 @@ pub data Line {
 }
   where from < to, "must start before it ends",
     speed > 0, "needs a speed above 0",
+    gauge > 0, "needs a gauge_mm above 0",
     curves.all(curve => curve.radius >= chord), "a curve's radius can't be less than the chord",
     every i in 1..curves.size { curves[i].can_follow(curves[i - 1]) },
     "curves must be in order, and may overlap only by sharing a whole transition",

@@ -198,3 +198,13 @@ test "a rail that isn't left or right is refused" with scenarios {
       == refused(`line.json: "versine_rail": must be left or right`)
   })
 }
+
+test "a line is refused unless its gauge is above 0" with scenarios {
+  gauge = each("0", "-0.01", "-1435")
+  with_example(() => {
+    write_file("line.json", example_line.replace("1435", gauge))
+    expect run_command(command) == refused("line.json: needs a gauge_mm above 0")
+    write_file("line.json", example_line.replace("1435", "0.01"))
+    expect run_command(command).exit_code == 1
+  })
+}
