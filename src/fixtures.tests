@@ -4,6 +4,7 @@ import time
 import ./defects { Defect }
 import ./design { Line }
 import ./findings { Finding }
+import ./ids { DefectId }
 import ./standard { Band, Fault, Grade, Limits, RepairDays, Standard, ZoneRules }
 import ./stretch { Stretch }
 import ./survey { Reading, Survey }
@@ -70,6 +71,8 @@ pub fn defect(fault: Fault, stretch: Stretch, grade: Grade) -> Defect {
   worst = Finding { check: :top, at: stretch.from, deviation: 99, grade, stretch }
   Defect { fault, stretch, grade, worst }
 }
+
+pub fn id(number: Int) -> DefectId { DefectId { number } }
 
 // Reads the ids that reports give defects, such as "D1" for the one at index 0.
 pub fn indexes_of(ids: [Text]) -> List<Size> {

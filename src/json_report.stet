@@ -1,11 +1,15 @@
-// Writes an assessment for other programs to read. These records are the output's layout.
+// Writes an assessment for other programs to read, and reads it back for the next survey. These
+// records are the report's layout.
 import json { Json }
 import time
 import ./assessment { Assessment }
+import ./ids { DefectId, first_id }
+import ./previous { EarlierDefect, PreviousReport }
 import ./repairs { Repair }
 import ./standard { Fault, Standard, Urgency }
+import ./stretch { Stretch }
 import ./text_report { defect_id }
-import ./units { Metres, Millimetres, Speed }
+import ./units { Deviation, Length, Metres, Position, Speed }
 
 data Report is Json {
   date: time.Date,
@@ -17,20 +21,23 @@ data Report is Json {
 }
 
 data DefectEntry {
-  id: Text,
+  id: DefectId,
   fault: Fault,
-  from_m: Metres,
-  to_m: Metres,
-  worst_mm: Millimetres,
-  worst_at_m: Metres,
-  twist_length_m: Metres?,
+  from_m: Position,
+  to_m: Position,
+  worst_mm: Deviation,
+  worst_at_m: Position,
+  twist_length_m: Length?,
   speed_kmh: Speed,
   urgency: Urgency,
   deadline: time.Date,
-  coincides_with: List<Text>,
+  coincides_with: List<DefectId>,
 }
+  where from_m < to_m, "must start before it ends",
+    (twist_length_m is not none) == (fault == :twist),
+    "must have a twist_length_m if it's a twist, and not otherwise"
 
-data ZoneEntry { from_m: Metres, to_m: Metres, speed_kmh: Speed, fix_to_lift: List<Text> }
+data ZoneEntry { from_m: Metres, to_m: Metres, speed_kmh: Speed, fix_to_lift: List<DefectId> }
 data UnmeasuredEntry { from_m: Metres, to_m: Metres, faults: List<Fault> }
 data PassedEntry { from_m: Metres, to_m: Metres }
 
@@ -82,4 +89,26 @@ fn defect_entry(index: Size, repair: Repair, standard: Standard) -> DefectEntry 
     deadline: repair.deadline,
     coincides_with: repair.coincides_with.map(defect_id),
   }
+}
+
+pub fn read_report(text: Str) -> PreviousReport {
+  report = json.decode_strict<Report>(text)
+  defects = report.defects.map(entry => EarlierDefect {
+    id: entry.id,
+    fault: entry.fault,
+    stretch: Stretch { from: entry.from_m, to: entry.to_m },
+    worst: entry.worst_mm,
+    worst_at: entry.worst_at_m,
+    twist_length: entry.twist_length_m,
+    deadline: entry.deadline,
+    first_seen: report.date,
+  })
+
+  next_id = id_after(defects)
+  PreviousReport(report.date, defects, next_id)
+}
+
+fn id_after(defects: [EarlierDefect]) -> DefectId {
+  highest = defects.max_by(defect => defect.id) else return first_id
+  highest.id.next()
 }

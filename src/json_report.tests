@@ -1,12 +1,23 @@
 import ./assessment { assess }
-import ./fixtures { between, indexes_of, perfect_readings, sample_standard, survey_of }
+import ./design { Curve, Line }
+import ./fixtures {
+  between, date, id, perfect, perfect_readings, sample_standard, straight_line, survey_date,
+  survey_of,
+}
 import ./random_survey { random_survey }
+import ./survey { Survey }
 
-test "the JSON has each part of the assessment" {
+fn indexes_of(ids: [DefectId]) -> List<Size> { ids.map(each_id => Size(each_id.number - 1)) }
+
+// The report of one dip, which is a twist defect and a cant defect.
+fn report_of_dip() -> Text {
   var readings = perfect_readings(50)
   readings[15].cant = 15
-  written = json_report(assess(survey_of(60.5, readings), sample_standard()))
-  expect written
+  json_report(assess(survey_of(60.5, readings), sample_standard()))
+}
+
+test "the JSON has each part of the assessment" {
+  expect report_of_dip()
     == `{"date":"2027-01-05","is_passed":false,"defects":[`
       + `{"id":"D1","fault":"twist","from_m":9.500,"to_m":20.500,"worst_mm":15.00,`
       + `"worst_at_m":13.000,"twist_length_m":2.000,"speed_kmh":30,"urgency":"urgent",`
@@ -48,4 +59,59 @@ test "the JSON reads back as the assessment" (seed: u32) {
       else => expect entry.twist_length_m is none
     }
   }
+}
+
+test "a report's defects were first seen on its date, and the next id follows its highest" {
+  previous = read_report(report_of_dip().replace("D1", "D10"))
+  expect previous.date == survey_date() and previous.next_id == id(11)
+  expect previous.defects.map(defect => defect.id) == [id(10), id(2)]
+  expect previous.defects[0] == EarlierDefect {
+    id: id(10),
+    fault: :twist,
+    stretch: between(9.5, 20.5),
+    worst: 15,
+    worst_at: 13,
+    twist_length: 2,
+    deadline: date("2027-01-12"),
+    first_seen: survey_date(),
+  }
+}
+
+test "after a report with no defects, the next id is D1" {
+  expect read_report(json_report(assess(survey_of(50, []), sample_standard()))).next_id == id(1)
+}
+
+test "the largest deviation that a report can have is read back" {
+  end: Length = 10_000_000
+  curve = Curve { from: -end, to: end, direction: each(:left, :right), radius: end }
+  line = Line { ..straight_line(50), chord: end, curves: [curve] }
+  written = json_report(assess(Survey(line, survey_date(), [perfect(0)]), sample_standard()))
+  expect read_report(written).defects[0].worst.abs() == 1_339_745_962.16
+}
+
+fn report_refusal(written: Str) -> Text {
+  _ = read_report(written) catch e { return "{e}" }
+  panic("the report was accepted")
+}
+
+test "a damaged report is refused with the reason" {
+  (right, wrong, reason) = each(
+    (`"id":"D2"`, `"id":"D1"`, "two defects have the id D1"),
+    (`"id":"D2"`, `"id":"D9223372036854775807"`, "too high for another to follow"),
+    (`"to_m":16.000`, `"to_m":14`, `"defects[1]": must start before it ends`),
+    (`"to_m":16.000`, `"to_m":13`, `"defects[1]": must start before it ends`),
+    (`"to_m":16.000`, `"to_m":10000001`, "defects[1].to_m"),
+    (`"twist_length_m":2.000,`, "", "must have a twist_length_m if it's a twist"),
+    (`"fault":"twist"`, `"fault":"top"`, "must have a twist_length_m if it's a twist"),
+    (`"worst_mm":15.00`, `"worst_mm":-92233720368547758.08`, "defects[0].worst_mm"),
+    (`"deadline":"2027-01-12",`, "", "deadline"),
+    (`"is_passed"`, `"colour":1,"is_passed"`, "isn't allowed here"),
+  )
+  expect report_refusal(report_of_dip().replace(right, wrong)).contains(reason)
+}
+
+test "an id has to be spelled as reports spell it" {
+  wrong = each("", "D", "2", "d2", "D0", "D02", "D+2", "D-2", "D2 ", "D9223372036854775808")
+  expect report_refusal(report_of_dip().replace(`"id":"D2"`, "\"id\":\"{wrong}\""))
+    == `"defects[1].id": must be an id, such as D1`
 }

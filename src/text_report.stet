@@ -2,6 +2,7 @@
 import unicode
 import ./assessment { Assessment }
 import ./findings { Finding }
+import ./ids { DefectId }
 import ./repairs { Repair }
 import ./standard { Standard }
 import ./stretch { Stretch }
@@ -26,7 +27,11 @@ pub fn text_report(assessment: Assessment) -> Text {
   report += section(
     "Restriction zones",
     ["where (m)", "speed", "fix to lift"],
-    assessment.zones.map(zone => [span(zone.stretch), speed_text(zone.speed), ids(zone.to_fix)]),
+    assessment.zones.map(zone => [
+      span(zone.stretch),
+      speed_text(zone.speed),
+      id_list(zone.to_fix),
+    ]),
   )
   report
     + section(
@@ -40,7 +45,7 @@ pub fn text_report(assessment: Assessment) -> Text {
 }
 
 // The name by which reports refer to the defect at an index.
-pub fn defect_id(index: Size) -> Text { "D{index + 1}" }
+pub fn defect_id(index: Size) -> DefectId { DefectId { number: index + 1 } }
 
 fn section(title: Str, take headings: List<Text>, take rows: List<List<Text>>) -> Text {
   if rows.is_empty() { return "\n{title}: none\n" }
@@ -51,14 +56,14 @@ fn section(title: Str, take headings: List<Text>, take rows: List<List<Text>>) -
 fn repair_row(index: Size, repair: Repair, standard: Standard) -> List<Text> {
   defect = repair.defect
   [
-    defect_id(index),
+    "{defect_id(index)}",
     defect.fault.name,
     span(defect.stretch),
     worst_text(defect.worst, standard),
     speed_text(defect.grade.speed),
     repair.urgency.name,
     "{repair.deadline}",
-    ids(repair.coincides_with),
+    id_list(repair.coincides_with),
   ]
 }
 
@@ -69,7 +74,7 @@ fn worst_text(worst: Finding, standard: Standard) -> Text {
   "{size} over {metres(standard.twist_lengths[index])} m from {metres(worst.at)}"
 }
 
-fn ids(indexes: [Size]) -> Text { indexes.map(defect_id).join(", ") }
+fn id_list(indexes: [Size]) -> Text { indexes.map(index => "{defect_id(index)}").join(", ") }
 
 fn speed_text(speed: Speed) -> Text {
   if speed == 0 { "CLOSED" } else { "{speed} km/h" }

@@ -12,5 +12,8 @@ pub type Length = Metres where 0 < it <= 10_000_000
 pub type Measurement = Millimetres where -100_000 <= it <= 100_000
 pub type Allowance = Millimetres where 0 <= it <= 100_000
 
+// This can be far more than any measurement, since a designed versine is limited only by its chord.
+pub type Deviation = Millimetres where -10_000_000_000 <= it <= 10_000_000_000
+
 // In km/h. 0 means that the track is closed.
 pub type Speed = Int where it >= 0

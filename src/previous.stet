@@ -1,0 +1,53 @@
+// What the last survey's report says that the next survey needs to know.
+import time
+import ./ids { DefectId }
+import ./standard { Fault }
+import ./stretch { Stretch }
+import ./units { Deviation, Length, Position }
+
+pub data EarlierDefect {
+  id: DefectId,
+  fault: Fault,
+  stretch: Stretch,
+  worst: Deviation,
+  worst_at: Position,
+  twist_length: Length?,  // This isn't an index, since the standard may have changed.
+  deadline: time.Date,
+  first_seen: time.Date,
+}
+
+pub type PreviousReport {
+  pub readonly date: time.Date,
+  pub readonly defects: List<EarlierDefect>,
+  pub readonly next_id: DefectId,  // No report in the chain has used this id, or any above it.
+}
+  claim every defect in @defects { defect.id < @next_id }
+  claim every later in 0..@defects.size {
+    every earlier in 0..later { @defects[earlier].id != @defects[later].id }
+  }
+
+pub type IdError = repeated(DefectId) | not_below_next(id: DefectId, next_id: DefectId)
+
+pub IdError is Shown {
+  fn text(self) -> Text {
+    match self {
+      :repeated(id) => "two defects have the id {id}"
+      :not_below_next(id, next_id) => "next_id is {next_id}, which isn't above {id}"
+    }
+  }
+}
+
+pub fn PreviousReport.new(
+  date: time.Date,
+  take defects: List<EarlierDefect>,
+  next_id: DefectId,
+) -> PreviousReport fails IdError {
+  var seen = Set<DefectId>()
+  for defect in defects {
+    if seen.has(defect.id) { fail IdError.repeated(defect.id) }
+    if defect.id >= next_id { fail IdError.not_below_next(defect.id, next_id) }
+    seen.add(defect.id)
+  }
+
+  PreviousReport { date, defects, next_id }
+}
