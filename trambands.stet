@@ -4,13 +4,16 @@
 pub module
 
 import csv
+import json
 import ./src/assessment
 import ./src/coverage
 import ./src/defects
 import ./src/design
 import ./src/evidence
 import ./src/findings
+import ./src/ids
 import ./src/json_report as as_json
+import ./src/previous
 import ./src/repairs
 import ./src/standard
 import ./src/stretch
@@ -24,12 +27,17 @@ pub fn read_csv(text: Str) -> List<Reading> fails csv.ParseError | csv.RecordErr
   survey.read_csv(text)
 }
 
-// Judges a survey by the operator's tables.
-pub fn assess(survey: Survey, standard: Standard) -> Assessment
-    fails LineTooFast | DeadlineTooLate {
+// Reads what `json_report` wrote, for the next survey to follow.
+pub fn read_report(text: Str) -> PreviousReport fails json.Error | IdError | OutOfIds {
+  as_json.read_report(text)
+}
+
+// Judges a survey by the operator's tables, and follows the defects of any previous report.
+pub fn assess(survey: Survey, standard: Standard, previous: PreviousReport? = none) -> Assessment
+    fails LineTooFast | DeadlineTooLate | CantFollow {
   claim same as assessment.assess
 
-  assessment.assess(survey, standard)
+  assessment.assess(survey, standard, previous)
 }
 
 // Writes an assessment for people to read.
@@ -56,11 +64,16 @@ pub type Check = standard.Check
 pub type Urgency = standard.Urgency
 pub type Grade = standard.Grade
 
+// What the last survey found.
+pub type PreviousReport = previous.PreviousReport
+pub type EarlierDefect = previous.EarlierDefect
+
 // The answers.
 pub type Assessment = assessment.Assessment
 pub type Clearance = assessment.Clearance
 pub type Repair = repairs.Repair
 pub type Defect = defects.Defect
+pub type DefectId = ids.DefectId
 pub type Finding = findings.Finding
 pub type Zone = zones.Zone
 pub type Unmeasured = coverage.Unmeasured
@@ -69,10 +82,13 @@ pub type Stretch = stretch.Stretch
 // Only claims use this.
 pub type Observation = evidence.Observation
 
-// Why a survey is refused.
+// Why a survey or a previous report is refused.
 pub type SurveyError = survey.SurveyError
 pub type LineTooFast = assessment.LineTooFast
 pub type DeadlineTooLate = repairs.DeadlineTooLate
+pub type CantFollow = previous.CantFollow
+pub type IdError = previous.IdError
+pub type OutOfIds = ids.OutOfIds
 
 // Units.
 pub type Metres = units.Metres
@@ -82,5 +98,6 @@ pub type Length = units.Length
 pub type Millimetres = units.Millimetres
 pub type Measurement = units.Measurement
 pub type Allowance = units.Allowance
+pub type Deviation = units.Deviation
 pub type Speed = units.Speed
 pub type Days = standard.Days

@@ -1,8 +1,10 @@
 // The library's entry point, which judges a survey by the operator's standard.
 import time
+import ./carrying { as_findings, can_grade, carried_defects, is_carried }
 import ./coverage { Unmeasured, is_listed, is_measured, is_unmeasured, is_whole_gap, unmeasured }
 import ./defects { Defect, are_defects_of, find_defects, is_in_order }
 import ./design { Line }
+import ./previous { CantFollow, PreviousReport, check_fits, earlier_defects }
 import ./repairs { Repair, are_repairs_for, plan_repairs }
 import ./standard { Fault, Standard }
 import ./stretch { Stretch, is_covered, is_in_one_part, never_touch }
@@ -50,18 +52,36 @@ pub LineTooFast is Shown {
   }
 }
 
-pub fn assess(survey: Survey, standard: Standard) -> Assessment {
-  // It refuses only a line that's too fast for the tables, or a date at the end of the calendar.
+spec fn can_follow(survey: Survey, standard: Standard, report: PreviousReport) -> Bool {
+  report.fits(survey) and every known in report.defects {
+    if is_carried(known, survey, standard) { can_grade(known, standard) }
+  }
+}
+
+pub fn assess(survey: Survey, standard: Standard, previous: PreviousReport?) -> Assessment {
+  // It refuses only a line that's too fast for the tables, a report that it can't follow, or a date
+  // at the end of the calendar.
   claim (fails LineTooFast) == (survey.line.speed > standard.bands[0].speed)
-  claim succeeds or fails LineTooFast or survey.date.plus_days(standard.repair_days.routine) is none
+  claim fails LineTooFast
+    or (fails CantFollow) == (previous is some(report) and not can_follow(survey, standard, report))
+  claim succeeds
+    or fails LineTooFast
+    or fails CantFollow
+    or survey.date.plus_days(standard.repair_days.routine) is none
 
   claim if succeeds {
     result.line == survey.line and result.date == survey.date and result.standard == standard
   }
 
-  // Every bad reading is in a defect that's as strict as it needs, and no defect is made up.
+  // Every bad reading, and every carried defect, is in a defect that's as strict as it needs, and
+  // no defect is made up.
   claim if succeeds {
-    are_defects_of(result.defects(), survey, standard) and is_in_order(result.defects())
+    as_findings(
+      carried_defects(earlier_defects(previous), survey, standard),
+      standard,
+    ) returns found
+      and are_defects_of(result.defects(), survey, standard, found)
+      and is_in_order(result.defects())
   }
 
   // Coinciding faults name each other and become more urgent, and each deadline is the table's.
@@ -105,7 +125,11 @@ pub fn assess(survey: Survey, standard: Standard) -> Assessment {
     fail LineTooFast { line_speed: line.speed, top_speed: standard.top_speed() }
   }
 
-  defects = find_defects(survey, standard)
+  if previous is some(report) { check_fits(report, survey) }
+
+  earlier = earlier_defects(previous)
+  carried = carried_defects(earlier, survey, standard)
+  defects = find_defects(survey, standard, as_findings(carried, standard))
   repairs = plan_repairs(defects, standard.repair_days, survey.date)
   prove repairs.map(repair => repair.defect) == defects
   zones = plan_zones(line, defects, standard.zones)

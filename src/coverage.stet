@@ -1,6 +1,6 @@
 // Finds the track that a survey didn't measure.
 import ./standard { Fault, Standard }
-import ./stretch { Stretch, is_covered, is_in_one_part }
+import ./stretch { Stretch, is_covered, is_in_one_part, never_touch }
 import ./survey { Reading, Survey }
 import ./units { Length, Metres, Position }
 
@@ -130,12 +130,13 @@ fn grouped(gaps: [Gap]) -> List<Unmeasured> {
   entries
 }
 
-fn gaps_for(survey: Survey, standard: Standard, fault: Fault) -> List<Stretch> {
+pub fn gaps_for(survey: Survey, standard: Standard, fault: Fault) -> List<Stretch> {
   claim every at: Metres {
     is_covered(result, at) == is_unmeasured(survey, standard, fault, at)
   }
 
   claim every gap in result { is_whole_gap(survey, standard, fault, gap) }
+  claim never_touch(result)
 
   measured = if fault == :twist {
     runs_for_twist(survey, standard)

@@ -24,13 +24,25 @@ pub spec fn is_ascending(indexes: [Size]) -> Bool {
   every i in 1..indexes.size { indexes[i - 1] < indexes[i] }
 }
 
-// Says that these are just the defects that the survey shows.
-pub spec fn are_defects_of(defects: [Defect], survey: Survey, standard: Standard) -> Bool {
+// Says that these are just the defects that the survey and the carried findings show.
+pub spec fn are_defects_of(
+  defects: [Defect],
+  survey: Survey,
+  standard: Standard,
+  carried: [Finding],
+) -> Bool {
   (every seen: Observation {
     if is_bad(survey, standard, seen) { is_answered(defects, survey, standard, seen) }
   })
-    and (every defect in defects { defect.is_real(survey, standard) })
+    and (every finding in carried { is_included(defects, finding) })
+    and (every defect in defects { defect.is_real(survey, standard, carried) })
     and are_distinct(defects)
+}
+
+pub spec fn is_included(defects: [Defect], finding: Finding) -> Bool {
+  any defect in defects {
+    defect.fault == finding.check.fault() and defect.includes(finding)
+  }
 }
 
 // Says that one defect of this bad reading's fault covers all the track that it affects, and is at
@@ -54,15 +66,19 @@ pub spec fn Defect.answers(self, survey: Survey, standard: Standard, seen: Obser
     }
 }
 
-// Says that its worst reading is a real one that gives it its grade, and that all of its track is
-// affected by bad readings of its fault.
-pub spec fn Defect.is_real(self, survey: Survey, standard: Standard) -> Bool {
-  @worst.is_real(survey, standard)
+// Says that its worst reading is a real or carried one that gives it its grade, and that all of its
+// track is affected by such readings of its fault.
+pub spec fn Defect.is_real(self, survey: Survey, standard: Standard, carried: [Finding]) -> Bool {
+  (@worst.is_real(survey, standard) or carried.has(@worst))
     and @worst.check.fault() == @fault
     and @worst.grade == @grade
     and @stretch.contains(@worst.stretch)
     and every at: Metres {
-      if @stretch.covers(at) { is_faulty(survey, standard, @fault, at) }
+      if @stretch.covers(at) {
+        is_faulty(survey, standard, @fault, at) or any finding in carried {
+          finding.check.fault() == @fault and finding.stretch.covers(at)
+        }
+      }
     }
 }
 
@@ -75,9 +91,10 @@ pub spec fn are_distinct(defects: [Defect]) -> Bool {
   }
 }
 
-pub fn find_defects(survey: Survey, standard: Standard) -> List<Defect> {
+// Each carried finding counts as one more bad reading.
+pub fn find_defects(survey: Survey, standard: Standard, carried: [Finding]) -> List<Defect> {
   claim is_in_order(result)
-  claim are_defects_of(result, survey, standard)
+  claim are_defects_of(result, survey, standard, carried)
 
   var defects = List<Defect>()
   for index, fault in Fault.all {
@@ -87,27 +104,43 @@ pub fn find_defects(survey: Survey, standard: Standard) -> List<Defect> {
       }
     }
 
+    invariant every finding in carried {
+      if Int(finding.check.fault()) < index { is_included(defects, finding) }
+    }
+
     invariant every defect in defects {
-      Int(defect.fault) < index and defect.is_real(survey, standard)
+      Int(defect.fault) < index and defect.is_real(survey, standard, carried)
     }
 
     invariant are_distinct(defects)
 
-    defects.append(defects_of(survey, standard, fault))
+    defects.append(defects_of(survey, standard, carried, fault))
   }
 
   defects.sort_by(defect => defect.stretch.from)
   defects
 }
 
-fn defects_of(survey: Survey, standard: Standard, fault: Fault) -> List<Defect> {
+fn defects_of(
+  survey: Survey,
+  standard: Standard,
+  carried: [Finding],
+  fault: Fault,
+) -> List<Defect> {
   claim every seen: Observation {
     if seen.check.fault() == fault and is_bad(survey, standard, seen) {
       is_answered(result, survey, standard, seen)
     }
   }
 
-  claim every defect in result { defect.fault == fault and defect.is_real(survey, standard) }
+  claim every finding in carried {
+    if finding.check.fault() == fault { is_included(result, finding) }
+  }
+
+  claim every defect in result {
+    defect.fault == fault and defect.is_real(survey, standard, carried)
+  }
+
   claim are_distinct(result)
 
   found = findings(survey, standard, fault)
@@ -117,7 +150,7 @@ fn defects_of(survey: Survey, standard: Standard, fault: Fault) -> List<Defect> 
     }
   }
 
-  join(fault, found)
+  join(fault, found + carried.filter(finding => finding.check.fault() == fault))
 }
 
 spec fn Defect.includes(self, finding: Finding) -> Bool {

@@ -2,7 +2,7 @@ import ./fixtures { between, canted, perfect_readings, sample_standard, survey_o
 import ./survey { Reading }
 
 fn defects_in(take readings: List<Reading>) -> List<Defect> {
-  find_defects(survey_of(30, readings), sample_standard())
+  find_defects(survey_of(30, readings), sample_standard(), [])
 }
 
 test "perfect track has no defects" { expect defects_in(perfect_readings(30)).is_empty() }

@@ -5,6 +5,7 @@ import ./defects { Defect }
 import ./design { Line }
 import ./findings { Finding }
 import ./ids { DefectId }
+import ./previous { EarlierDefect, PreviousReport }
 import ./standard { Band, Fault, Grade, Limits, RepairDays, Standard, ZoneRules }
 import ./stretch { Stretch }
 import ./survey { Reading, Survey }
@@ -73,6 +74,25 @@ pub fn defect(fault: Fault, stretch: Stretch, grade: Grade) -> Defect {
 }
 
 pub fn id(number: Int) -> DefectId { DefectId { number } }
+
+// Makes a defect of wide gauge, which the sample standard holds to 30 km/h.
+pub fn earlier_defect(number: Int, from: Position, to: Position) -> EarlierDefect {
+  EarlierDefect {
+    id: id(number),
+    fault: :gauge,
+    stretch: between(from, to),
+    worst: 18,
+    worst_at: from,
+    twist_length: none,
+    deadline: date("2027-01-29"),
+    first_seen: date("2027-01-01"),
+  }
+}
+
+// Makes a report from a chain that has used the ids up to D19.
+pub fn report_of(take defects: List<EarlierDefect>) -> PreviousReport {
+  PreviousReport(date("2027-01-01"), defects, id(20))
+}
 
 // Reads the ids that reports give defects, such as "D1" for the one at index 0.
 pub fn indexes_of(ids: [Text]) -> List<Size> {

@@ -27,6 +27,6 @@ pub OutOfIds is Shown {
   }
 }
 
-pub fn DefectId.next(self) -> DefectId {
+pub fn DefectId.next(self) -> DefectId fails OutOfIds {
   DefectId { number: @number.checked_add(1) else fail OutOfIds {} }
 }

@@ -13,7 +13,7 @@ fn indexes_of(ids: [DefectId]) -> List<Size> { ids.map(each_id => Size(each_id.n
 fn report_of_dip() -> Text {
   var readings = perfect_readings(50)
   readings[15].cant = 15
-  json_report(assess(survey_of(60.5, readings), sample_standard()))
+  json_report(assess(survey_of(60.5, readings), sample_standard(), none))
 }
 
 test "the JSON has each part of the assessment" {
@@ -34,7 +34,7 @@ test "the JSON has each part of the assessment" {
 
 test "the JSON reads back as the assessment" (seed: u32) {
   (survey, standard) = random_survey(seed)
-  assessment = assess(survey, standard)
+  assessment = assess(survey, standard, none)
   report = json.decode_strict<Report>(json_report(assessment))
   expect report.date == survey.date and report.is_passed == assessment.is_passed()
   expect report.passed.map(entry => between(entry.from_m, entry.to_m)) == assessment.passed
@@ -78,14 +78,15 @@ test "a report's defects were first seen on its date, and the next id follows it
 }
 
 test "after a report with no defects, the next id is D1" {
-  expect read_report(json_report(assess(survey_of(50, []), sample_standard()))).next_id == id(1)
+  expect read_report(json_report(assess(survey_of(50, []), sample_standard(), none))).next_id
+    == id(1)
 }
 
 test "the largest deviation that a report can have is read back" {
   end: Length = 10_000_000
   curve = Curve { from: -end, to: end, direction: each(:left, :right), radius: end }
   line = Line { ..straight_line(50), chord: end, curves: [curve] }
-  written = json_report(assess(Survey(line, survey_date(), [perfect(0)]), sample_standard()))
+  written = json_report(assess(Survey(line, survey_date(), [perfect(0)]), sample_standard(), none))
   expect read_report(written).defects[0].worst.abs() == 1_339_745_962.16
 }
 

@@ -348,7 +348,7 @@ fn indexes_where(clusters: [Cluster], is_wanted: fn(Cluster) -> Bool) -> List<Si
 
 fn drawn(seed: u32) -> (Assessment, Model) {
   (survey, standard) = random_survey(seed)
-  (assess(survey, standard), Model { line: survey.line, standard, readings: survey.readings })
+  (assess(survey, standard, none), Model { line: survey.line, standard, readings: survey.readings })
 }
 
 test "the design agrees with the model at every reading" (seed: u32) {
@@ -364,8 +364,11 @@ test "track that's built as drawn has no alignment defect, whichever rail is mea
   as_drawn =
     model.readings.map(reading => Reading { ..reading, versine: model.versine(reading.at) })
   tolerances = Limits { ..model.standard.tolerances, alignment: 0 }
-  assessment =
-    assess(Survey(model.line, survey_date(), as_drawn), Standard { ..model.standard, tolerances })
+  assessment = assess(
+    Survey(model.line, survey_date(), as_drawn),
+    Standard { ..model.standard, tolerances },
+    none,
+  )
   expect assessment.repairs.all(repair => repair.defect.fault != :alignment)
 }
 

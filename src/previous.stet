@@ -3,6 +3,7 @@ import time
 import ./ids { DefectId }
 import ./standard { Fault }
 import ./stretch { Stretch }
+import ./survey { Survey }
 import ./units { Deviation, Length, Position }
 
 pub data EarlierDefect {
@@ -50,4 +51,45 @@ pub fn PreviousReport.new(
   }
 
   PreviousReport { date, defects, next_id }
+}
+
+pub fn earlier_defects(previous: PreviousReport?) -> [EarlierDefect] {
+  if previous is some(report) { report.defects } else { [] }
+}
+
+// Why a survey can't follow a report.
+pub type CantFollow =
+  | dated_later(time.Date)
+  | off_the_line(DefectId)
+  | within_tolerances(DefectId)
+  | no_twist_length(id: DefectId, length: Length)
+
+pub CantFollow is Shown {
+  fn text(self) -> Text {
+    match self {
+      :dated_later(date) => "the previous report is dated {date}, which is after this survey"
+      :off_the_line(id) => "the previous report's {id} isn't wholly on the line"
+      :within_tolerances(id) =>
+        "the previous report's {id} has to be carried, but it's within the standard's tolerances"
+      :no_twist_length(id, length) =>
+        "the previous report's {id} has to be carried, but the standard lacks its twist length "
+          + "of {length} m"
+    }
+  }
+}
+
+pub spec fn PreviousReport.fits(self, survey: Survey) -> Bool {
+  @date <= survey.date
+    and every defect in @defects { survey.line.stretch().contains(defect.stretch) }
+}
+
+pub fn check_fits(report: PreviousReport, survey: Survey) {
+  claim succeeds == report.fits(survey)
+
+  if report.date > survey.date { fail CantFollow.dated_later(report.date) }
+  for defect in report.defects {
+    if not survey.line.stretch().contains(defect.stretch) {
+      fail CantFollow.off_the_line(defect.id)
+    }
+  }
 }

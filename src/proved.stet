@@ -5,6 +5,7 @@ import ./assessment { Clearance, assess }
 import ./coverage { is_between_values, is_listed, is_measured, is_unmeasured }
 import ./defects { Defect }
 import ./evidence { Observation, affects, has_value_between, is_bad, is_faulty, shows }
+import ./previous { PreviousReport }
 import ./standard { Check, Fault, Standard }
 import ./stretch { is_covered }
 import ./survey { Reading, Survey }
@@ -28,13 +29,14 @@ pub spec fn is_safe(
 pub proof fn never_too_fast(
   survey: Survey,
   standard: Standard,
+  previous: PreviousReport?,
   seen: Observation,
   position: Position,
 ) {
   require shows(survey, standard, seen)
   require affects(survey, standard, seen, survey.line.track_at(position))
 
-  claim if assess(survey, standard) returns assessment {
+  claim if assess(survey, standard, previous) returns assessment {
     is_safe(assessment.clearance_at(position), standard, seen.check, seen.deviation)
   }
 }
@@ -44,6 +46,7 @@ pub proof fn never_too_fast(
 pub proof fn never_too_fast_at_a_reading(
   survey: Survey,
   standard: Standard,
+  previous: PreviousReport?,
   reading: Reading,
   check: Check,
   deviation: Millimetres,
@@ -57,13 +60,14 @@ pub proof fn never_too_fast_at_a_reading(
     :twist(_) => false
   }
 
-  claim if assess(survey, standard) returns assessment {
+  claim if assess(survey, standard, previous) returns assessment {
     is_safe(assessment.clearance_at(reading.at), standard, check, deviation)
   }
 
   never_too_fast(
     survey,
     standard,
+    previous,
     Observation { check, origin: reading.at, offset: 0, deviation },
     reading.at,
   )
@@ -73,6 +77,7 @@ pub proof fn never_too_fast_at_a_reading(
 pub proof fn never_too_fast_on_a_twist(
   survey: Survey,
   standard: Standard,
+  previous: PreviousReport?,
   behind: Reading,
   ahead: Reading,
   length_index: Size,
@@ -85,7 +90,7 @@ pub proof fn never_too_fast_on_a_twist(
   require behind.cant is some(first) and ahead.cant is some(last) and twist == last - first
   require behind.at <= position <= ahead.at
 
-  claim if assess(survey, standard) returns assessment {
+  claim if assess(survey, standard, previous) returns assessment {
     is_safe(assessment.clearance_at(position), standard, :twist(length_index), twist)
   }
 
@@ -96,13 +101,14 @@ pub proof fn never_too_fast_on_a_twist(
     deviation: twist,
   }
 
-  never_too_fast(survey, standard, seen, position)
+  never_too_fast(survey, standard, previous, seen, position)
 }
 
 // A defect's speed also holds for the margin on each side of it, as far as the line goes.
 pub proof fn never_too_fast_in_a_margin(
   survey: Survey,
   standard: Standard,
+  previous: PreviousReport?,
   defect: Defect,
   position: Position,
 ) {
@@ -111,12 +117,13 @@ pub proof fn never_too_fast_in_a_margin(
     <= position
     < defect.stretch.to + standard.zones.margin
 
-  claim if assess(survey, standard) returns assessment and assessment.defects().has(defect) {
+  claim if assess(survey, standard, previous) returns assessment
+      and assessment.defects().has(defect) {
     assessment.clearance_at(position) is :measured(speed) | :unmeasured(speed)
       and speed <= defect.grade.speed
   }
 
-  if assess(survey, standard) returns assessment
+  if assess(survey, standard, previous) returns assessment
       and assessment.defects().has(defect)
       and defect.grade.speed < survey.line.speed {
     margins_are_protected(
@@ -131,8 +138,12 @@ pub proof fn never_too_fast_in_a_margin(
 }
 
 // Trams are only ever slowed to a speed that one of the zone's own defects needs.
-pub proof fn never_slowed_without_cause(survey: Survey, standard: Standard) {
-  claim if assess(survey, standard) returns assessment {
+pub proof fn never_slowed_without_cause(
+  survey: Survey,
+  standard: Standard,
+  previous: PreviousReport?,
+) {
+  claim if assess(survey, standard, previous) returns assessment {
     every zone in assessment.zones {
       any index in zone.to_fix {
         assessment.defects().get(index) is some(defect) and defect.grade.speed == zone.speed
@@ -145,13 +156,14 @@ pub proof fn never_slowed_without_cause(survey: Survey, standard: Standard) {
 pub proof fn bad_track_is_never_passed(
   survey: Survey,
   standard: Standard,
+  previous: PreviousReport?,
   seen: Observation,
   at: Metres,
 ) {
   require shows(survey, standard, seen), affects(survey, standard, seen, at)
   require not standard.tolerances.allow(seen.check, seen.deviation)
 
-  claim if assess(survey, standard) returns assessment {
+  claim if assess(survey, standard, previous) returns assessment {
     not is_covered(assessment.passed, at) and not assessment.is_passed()
   }
 }
@@ -161,6 +173,7 @@ pub proof fn bad_track_is_never_passed(
 pub proof fn unseen_twist_is_never_passed(
   survey: Survey,
   standard: Standard,
+  previous: PreviousReport?,
   from: Position,
   to: Position,
   position: Position,
@@ -169,7 +182,7 @@ pub proof fn unseen_twist_is_never_passed(
   require not has_value_between(survey, :cant, from, to)
   require any length in standard.twist_lengths { length < to - from }
 
-  claim if assess(survey, standard) returns assessment {
+  claim if assess(survey, standard, previous) returns assessment {
     is_listed(assessment.unmeasured, :twist, position)
       and assessment.clearance_at(position) is :unmeasured(_)
       and not is_covered(assessment.passed, position)
@@ -182,13 +195,19 @@ pub proof fn unseen_twist_is_never_passed(
 
 // A bad reading's repair is never due later than its band allows, or than the next urgency up
 // allows if a different fault affects the same track.
-pub proof fn no_repair_is_late(survey: Survey, standard: Standard, seen: Observation, at: Metres) {
+pub proof fn no_repair_is_late(
+  survey: Survey,
+  standard: Standard,
+  previous: PreviousReport?,
+  seen: Observation,
+  at: Metres,
+) {
   require shows(survey, standard, seen), affects(survey, standard, seen, at)
 
   spec fault = seen.check.fault()
   spec coincides = any other: Fault { other != fault and is_faulty(survey, standard, other, at) }
 
-  claim if assess(survey, standard) returns assessment
+  claim if assess(survey, standard, previous) returns assessment
       and standard.grade(seen.check, seen.deviation) is some(grade) {
     days =
       standard.repair_days.allowed(if coincides { grade.urgency.raised() } else { grade.urgency })
@@ -201,32 +220,37 @@ pub proof fn no_repair_is_late(survey: Survey, standard: Standard, seen: Observa
 }
 
 // A line that's measured throughout, and has no bad reading, is always passed.
-pub proof fn sound_track_is_passed(survey: Survey, standard: Standard) {
+pub proof fn sound_track_is_passed(survey: Survey, standard: Standard, previous: PreviousReport?) {
   require every seen: Observation { not is_bad(survey, standard, seen) }
   require every fault: Fault {
     every at: Metres { not is_unmeasured(survey, standard, fault, at) }
   }
 
-  claim if assess(survey, standard) returns assessment { assessment.is_passed() }
+  claim if assess(survey, standard, previous) returns assessment { assessment.is_passed() }
 
-  if assess(survey, standard) returns assessment {
+  if assess(survey, standard, previous) returns assessment {
     prove assessment.defects().is_empty()
     prove assessment.zones.is_empty()
   }
 }
 
 // A clearance says "measured" exactly where the survey could look for every fault.
-pub proof fn measured_means_measured(survey: Survey, standard: Standard, position: Position) {
+pub proof fn measured_means_measured(
+  survey: Survey,
+  standard: Standard,
+  previous: PreviousReport?,
+  position: Position,
+) {
   require survey.line.from <= position <= survey.line.to
 
   spec at = survey.line.track_at(position)
 
-  claim if assess(survey, standard) returns assessment {
+  claim if assess(survey, standard, previous) returns assessment {
     (assessment.clearance_at(position) is :measured(_))
       == every fault: Fault { is_measured(survey, standard, fault, at) }
   }
 
-  if assess(survey, standard) returns assessment {
+  if assess(survey, standard, previous) returns assessment {
     prove every entry in assessment.unmeasured {
       if entry.stretch.covers(at) { is_listed(assessment.unmeasured, entry.faults[0], at) }
     }

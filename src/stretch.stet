@@ -30,6 +30,34 @@ pub spec fn never_touch(stretches: [Stretch]) -> Bool {
   }
 }
 
+// The stretches are in order, and at most meet end to end.
+pub spec fn are_in_sequence(stretches: [Stretch]) -> Bool {
+  every later in 0..stretches.size {
+    every earlier in 0..later { stretches[earlier].to <= stretches[later].from }
+  }
+}
+
+// Returns the start and end of the range of `others` that this stretch overlaps.
+pub fn Stretch.find_overlaps(self, others: [Stretch]) -> (Size, Size) {
+  proved require are_in_sequence(others)
+
+  claim result.1 <= others.size
+  claim every i, other in others { @overlaps(other) == (result.0 <= i < result.1) }
+
+  first = others.partition_point(other => other.to <= @from)
+  end = others.partition_point(other => other.from < @to)
+  (first, end)
+}
+
+pub fn Stretch.overlaps_any(self, others: [Stretch]) -> Bool {
+  proved require are_in_sequence(others)
+
+  claim result == any at: Metres { @covers(at) and is_covered(others, at) }
+
+  (first, end) = @find_overlaps(others)
+  first < end
+}
+
 // Track that's covered from end to end, by parts that never touch, is all in one of them.
 pub proof fn is_in_one_part(whole: Stretch, parts: [Stretch]) {
   require never_touch(parts)

@@ -27,7 +27,7 @@ fn speed_in(cell: Str) -> Int? {
 
 test "the report reads back as the assessment" (seed: u32) {
   (survey, standard) = random_survey(seed)
-  assessment = assess(survey, standard)
+  assessment = assess(survey, standard, none)
   report = text_report(assessment)
 
   line = survey.line
@@ -64,6 +64,6 @@ test "the report reads back as the assessment" (seed: u32) {
 
 test "a twist is reported over the length that it was taken over" {
   ramp = List.filled_by(6, metre => canted(Metres(metre), Millimetres(4 * metre)))
-  assessment = assess(survey_of(5, ramp), sample_standard())
+  assessment = assess(survey_of(5, ramp), sample_standard(), none)
   expect text_report(assessment).contains("+18 mm over 4.5 m from 0")
 }

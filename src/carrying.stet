@@ -1,0 +1,117 @@
+// Carries forward the earlier defects that today's survey couldn't look at in full.
+import ./coverage { gaps_for, is_unmeasured }
+import ./findings { Finding }
+import ./previous { CantFollow, EarlierDefect }
+import ./standard { Check, Fault, Standard }
+import ./survey { Survey }
+import ./units { Metres }
+
+pub spec fn is_carried(known: EarlierDefect, survey: Survey, standard: Standard) -> Bool {
+  any at: Metres {
+    known.stretch.covers(at) and is_unmeasured(survey, standard, known.fault, at)
+  }
+}
+
+pub fn carried_defects(
+  earlier: [EarlierDefect],
+  survey: Survey,
+  standard: Standard,
+) -> List<EarlierDefect> {
+  claim every known: EarlierDefect {
+    result.has(known) == (earlier.has(known) and is_carried(known, survey, standard))
+  }
+
+  var carried = List<EarlierDefect>()
+  for fault in Fault.all {
+    // Finding the gaps takes a pass over all the readings.
+    if not earlier.any(known => known.fault == fault) { continue }
+
+    gaps = gaps_for(survey, standard, fault)
+    carried.append(
+      earlier.filter(known => known.fault == fault and known.stretch.overlaps_any(gaps))
+    )
+  }
+
+  carried
+}
+
+// Says that this check is the one that grades the defect's worst value.
+pub spec fn is_check_for(known: EarlierDefect, standard: Standard, check: Check) -> Bool {
+  check.fault() == known.fault
+    and if check is :twist(index) {
+      standard.twist_lengths.get(index) is some(length) and known.twist_length == length
+    } else {
+      true
+    }
+}
+
+// Says that the finding has all the defect's old track and its old worst value, with today's grade.
+pub spec fn stands_for(finding: Finding, known: EarlierDefect, standard: Standard) -> Bool {
+  is_check_for(known, standard, finding.check)
+    and finding.at == known.worst_at
+    and finding.deviation == known.worst
+    and finding.stretch == known.stretch
+    and standard.grade(finding.check, known.worst) == finding.grade
+}
+
+pub spec fn can_grade(known: EarlierDefect, standard: Standard) -> Bool {
+  any check: Check {
+    is_check_for(known, standard, check) and not standard.tolerances.allow(check, known.worst)
+  }
+}
+
+// Counts each carried defect as one more bad reading. One that can't be graded is refused, since it
+// would otherwise vanish without having been measured.
+pub fn as_findings(carried: [EarlierDefect], standard: Standard) -> List<Finding> {
+  claim succeeds == every known in carried { can_grade(known, standard) }
+  claim if succeeds {
+    every finding: Finding {
+      result.has(finding) == any known in carried { stands_for(finding, known, standard) }
+    }
+  }
+
+  var found = List<Finding>()
+  for known in carried {
+    graded = regraded(known, standard)
+    if graded.is_empty() { fail why_ungraded(known, standard) }
+    found.append(graded)
+  }
+
+  found
+}
+
+fn regraded(known: EarlierDefect, standard: Standard) -> List<Finding> {
+  checks_for(known, standard).filter_map(check => Finding {
+    check,
+    at: known.worst_at,
+    deviation: known.worst,
+    grade: try standard.grade(check, known.worst),
+    stretch: known.stretch,
+  })
+}
+
+// A standard may list a twist length more than once, and then each of its limits applies.
+fn checks_for(known: EarlierDefect, standard: Standard) -> List<Check> {
+  match known.fault {
+    :gauge => [:gauge]
+    :cant => [:cant]
+    :top => [:top]
+    :alignment => [:alignment]
+    :twist => {
+      var checks = List<Check>()
+      for index, length in standard.twist_lengths {
+        if known.twist_length == length { checks.push(:twist(index)) }
+      }
+
+      checks
+    }
+  }
+}
+
+fn why_ungraded(known: EarlierDefect, standard: Standard) -> CantFollow {
+  if known.twist_length is some(length) and not standard.twist_lengths.has(length) {
+    :no_twist_length(known.id, length)
+  } else {
+    :within_tolerances(known.id)
+  }
+}
