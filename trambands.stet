@@ -11,6 +11,7 @@ import ./src/defects
 import ./src/design
 import ./src/evidence
 import ./src/findings
+import ./src/following
 import ./src/ids
 import ./src/json_report as as_json
 import ./src/previous
@@ -74,6 +75,8 @@ pub type Clearance = assessment.Clearance
 pub type Repair = repairs.Repair
 pub type Defect = defects.Defect
 pub type DefectId = ids.DefectId
+pub type History = following.History
+pub type Status = following.Status
 pub type Finding = findings.Finding
 pub type Zone = zones.Zone
 pub type Unmeasured = coverage.Unmeasured

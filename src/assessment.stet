@@ -4,7 +4,8 @@ import ./carrying { as_findings, can_grade, carried_defects, is_carried }
 import ./coverage { Unmeasured, is_listed, is_measured, is_unmeasured, is_whole_gap, unmeasured }
 import ./defects { Defect, are_defects_of, find_defects, is_in_order }
 import ./design { Line }
-import ./previous { CantFollow, PreviousReport, check_fits, earlier_defects }
+import ./following { cleared_defects, continues, follow, is_history_of, status_of }
+import ./previous { CantFollow, EarlierDefect, PreviousReport, check_fits, earlier_defects }
 import ./repairs { Repair, are_repairs_for, plan_repairs }
 import ./standard { Fault, Standard }
 import ./stretch { Stretch, is_covered, is_in_one_part, never_touch }
@@ -21,6 +22,7 @@ pub type Assessment {
   pub readonly zones: List<Zone>,
   pub readonly unmeasured: List<Unmeasured>,
   pub readonly passed: List<Stretch>,
+  pub readonly cleared: List<EarlierDefect>,  // These keep the previous report's order.
   // The track that has no gap for any fault. Gaps may overlap, so they can't be searched by halves.
   measured: List<Stretch>,
 }
@@ -59,6 +61,9 @@ spec fn can_follow(survey: Survey, standard: Standard, report: PreviousReport) -
 }
 
 pub fn assess(survey: Survey, standard: Standard, previous: PreviousReport?) -> Assessment {
+  spec before = earlier_defects(previous)
+  spec unseen = carried_defects(before, survey, standard)
+
   // It refuses only a line that's too fast for the tables, a report that it can't follow, or a date
   // at the end of the calendar.
   claim (fails LineTooFast) == (survey.line.speed > standard.bands[0].speed)
@@ -76,17 +81,31 @@ pub fn assess(survey: Survey, standard: Standard, previous: PreviousReport?) -> 
   // Every bad reading, and every carried defect, is in a defect that's as strict as it needs, and
   // no defect is made up.
   claim if succeeds {
-    as_findings(
-      carried_defects(earlier_defects(previous), survey, standard),
-      standard,
-    ) returns found
+    as_findings(unseen, standard) returns found
       and are_defects_of(result.defects(), survey, standard, found)
       and is_in_order(result.defects())
   }
 
-  // Coinciding faults name each other and become more urgent, and each deadline is the table's.
+  // Coinciding faults name each other and become more urgent, and each deadline is the table's or a
+  // sooner one from before.
   claim if succeeds {
     are_repairs_for(result.repairs, result.defects(), standard.repair_days, survey.date)
+  }
+
+  // Each defect takes over from the earlier ones that it overlaps, and just the others are cleared.
+  claim if succeeds {
+    every repair in result.repairs {
+      is_history_of(repair.history, repair.defect, before, survey.date)
+        and repair.history.status == status_of(repair.defect, before, unseen)
+    }
+  }
+
+  claim if succeeds {
+    every known: EarlierDefect {
+      result.cleared.has(known)
+        == (before.has(known)
+          and not any repair in result.repairs { continues(repair.defect, known) })
+    }
   }
 
   // The zones restrict what the defects need, and no more than merging calls for.
@@ -130,7 +149,9 @@ pub fn assess(survey: Survey, standard: Standard, previous: PreviousReport?) -> 
   earlier = earlier_defects(previous)
   carried = carried_defects(earlier, survey, standard)
   defects = find_defects(survey, standard, as_findings(carried, standard))
-  repairs = plan_repairs(defects, standard.repair_days, survey.date)
+  histories = follow(defects, earlier, carried, survey.date)
+  cleared = cleared_defects(earlier, histories)
+  repairs = plan_repairs(defects, histories, standard.repair_days, survey.date)
   prove repairs.map(repair => repair.defect) == defects
   zones = plan_zones(line, defects, standard.zones)
   gaps = unmeasured(survey, standard)
@@ -144,6 +165,7 @@ pub fn assess(survey: Survey, standard: Standard, previous: PreviousReport?) -> 
     zones,
     unmeasured: gaps,
     passed,
+    cleared,
     measured,
   }
 }

@@ -1,6 +1,7 @@
 // Decides how urgent each defect is, and by when it has to be repaired.
 import time
 import ./defects { Defect, is_ascending, is_in_order }
+import ./following { History }
 import ./standard { RepairDays, Urgency }
 
 pub data Repair {
@@ -8,7 +9,10 @@ pub data Repair {
   coincides_with: List<Size>,  // The indexes of the defects of other faults on the same track.
   urgency: Urgency,
   deadline: time.Date,
+  history: History,
 }
+
+pub fn Repair.is_overdue_on(self, date: time.Date) -> Bool { date > @deadline }
 
 pub data DeadlineTooLate {}
 
@@ -21,10 +25,20 @@ pub spec fn coincide(one: Defect, other: Defect) -> Bool {
 }
 
 // Returns a repair for each defect, at the same index.
-pub fn plan_repairs(defects: [Defect], days: RepairDays, surveyed: time.Date) -> List<Repair> {
+pub fn plan_repairs(
+  defects: [Defect],
+  histories: [History],
+  days: RepairDays,
+  surveyed: time.Date,
+) -> List<Repair> {
   proved require is_in_order(defects)
+  require histories.size == defects.size
 
   claim if succeeds { are_repairs_for(result, defects, days, surveyed) }
+  claim if succeeds {
+    every i, repair in result { repair.history == histories[i] }
+  }
+
   claim if fails {
     not defects.is_empty() and surveyed.plus_days(days.routine) is none
   }
@@ -43,8 +57,10 @@ pub fn plan_repairs(defects: [Defect], days: RepairDays, surveyed: time.Date) ->
     }
 
     prove coincides_with.is_empty() or coincide(defect, defects[coincides_with[0]])
-    deadline = days.deadline(surveyed, urgency) else fail DeadlineTooLate {}
-    repairs.push(Repair { defect, coincides_with, urgency, deadline })
+    history = histories[index]
+    own_deadline = days.deadline(surveyed, urgency) else fail DeadlineTooLate {}
+    deadline = min(own_deadline, history.earlier_deadline else own_deadline)
+    repairs.push(Repair { defect, coincides_with, urgency, deadline, history })
   }
 
   repairs
@@ -74,12 +90,18 @@ pub spec fn is_repair_for(repair: Repair, defect: Defect, defects: [Defect]) -> 
     }
 }
 
+// The deadline is the table's, unless the defect already had one that's sooner.
 pub spec fn is_due_on_time(repair: Repair, days: RepairDays, surveyed: time.Date) -> Bool {
-  time.days_between(surveyed, repair.deadline) == match repair.urgency {
+  allowed = match repair.urgency {
     :routine => days.routine
     :priority => days.priority
     :urgent => days.urgent
     :immediate => days.immediate
+  }
+
+  time.days_between(surveyed, repair.deadline) == match repair.history.earlier_deadline {
+    none => allowed
+    some(earlier) => min(allowed, time.days_between(surveyed, earlier))
   }
 }
 

@@ -1,4 +1,5 @@
 import ./fixtures { between, date, defect, sample_standard, survey_date }
+import ./following { History }
 import ./standard { Fault, Grade }
 import ./units { Position }
 
@@ -6,9 +7,14 @@ fn graded(fault: Fault, from: Position, to: Position, urgency: Urgency) -> Defec
   defect(fault, between(from, to), Grade { speed: 30, urgency })
 }
 
+fn no_history() -> History {
+  History { status: :new, first_seen: survey_date(), continues: [], earlier_deadline: none }
+}
+
 fn repairs_for(defects: [Defect]) -> List<Repair> {
   plan_repairs(
     defects.sorted_by(each_one => each_one.stretch.from),
+    defects.map(_ => no_history()),
     sample_standard().repair_days,
     survey_date(),
   )
@@ -34,5 +40,10 @@ test "faults that coincide each go up one step, however many there are" {
 
 test "a deadline that no calendar holds is refused" {
   days = RepairDays { routine: Int.max_value(), priority: 1, urgent: 1, immediate: 0 }
-  expect plan_repairs([graded(:top, 0, 5, :routine)], days, survey_date()) fails DeadlineTooLate {}
+  expect plan_repairs(
+    [graded(:top, 0, 5, :routine)],
+    [no_history()],
+    days,
+    survey_date(),
+  ) fails DeadlineTooLate {}
 }
