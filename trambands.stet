@@ -35,7 +35,7 @@ pub fn read_report(text: Str) -> PreviousReport fails json.Error | IdError | Out
 
 // Judges a survey by the operator's tables, and follows the defects of any previous report.
 pub fn assess(survey: Survey, standard: Standard, previous: PreviousReport? = none) -> Assessment
-    fails LineTooFast | DeadlineTooLate | CantFollow {
+    fails LineTooFast | DeadlineTooLate | CantFollow | OutOfIds {
   claim same as assessment.assess
 
   assessment.assess(survey, standard, previous)

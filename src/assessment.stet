@@ -5,7 +5,11 @@ import ./coverage { Unmeasured, is_listed, is_measured, is_unmeasured, is_whole_
 import ./defects { Defect, are_defects_of, find_defects, is_in_order }
 import ./design { Line }
 import ./following { cleared_defects, continues, follow, is_history_of, status_of }
-import ./previous { CantFollow, EarlierDefect, PreviousReport, check_fits, earlier_defects }
+import ./ids { DefectId, OutOfIds }
+import ./numbering { are_unique, assign_ids, is_id_for, next_number }
+import ./previous {
+  CantFollow, EarlierDefect, PreviousReport, check_fits, earlier_defects, first_unused_id,
+}
 import ./repairs { Repair, are_repairs_for, plan_repairs }
 import ./standard { Fault, Standard }
 import ./stretch { Stretch, is_covered, is_in_one_part, never_touch }
@@ -13,7 +17,8 @@ import ./survey { Survey }
 import ./units { Metres, Position, Speed }
 import ./zones { Zone, are_zones_for, never_overlap, plan_zones, protect }
 
-// Each list is in order along the line. A defect is named by its index in `repairs`.
+// Each list is in order along the line. Zones and repairs refer to a defect by its index in
+// `repairs`.
 pub type Assessment {
   pub readonly line: Line,
   pub readonly date: time.Date,
@@ -23,6 +28,7 @@ pub type Assessment {
   pub readonly unmeasured: List<Unmeasured>,
   pub readonly passed: List<Stretch>,
   pub readonly cleared: List<EarlierDefect>,  // These keep the previous report's order.
+  pub readonly next_id: DefectId,
   // The track that has no gap for any fault. Gaps may overlap, so they can't be searched by halves.
   measured: List<Stretch>,
 }
@@ -46,6 +52,8 @@ pub type Assessment {
 
 pub spec fn Assessment.defects(self) -> [Defect] { @repairs.map(repair => repair.defect) }
 
+pub spec fn Assessment.ids(self) -> [DefectId] { @repairs.map(repair => repair.id) }
+
 pub data LineTooFast { line_speed: Speed, top_speed: Speed }
 
 pub LineTooFast is Shown {
@@ -62,6 +70,7 @@ spec fn can_follow(survey: Survey, standard: Standard, report: PreviousReport) -
 
 pub fn assess(survey: Survey, standard: Standard, previous: PreviousReport?) -> Assessment {
   spec before = earlier_defects(previous)
+  spec unused = first_unused_id(previous)
   spec unseen = carried_defects(before, survey, standard)
 
   // It refuses only a line that's too fast for the tables, a report that it can't follow, or a date
@@ -72,6 +81,7 @@ pub fn assess(survey: Survey, standard: Standard, previous: PreviousReport?) -> 
   claim succeeds
     or fails LineTooFast
     or fails CantFollow
+    or (fails OutOfIds and unused.number > 1 << 62)
     or survey.date.plus_days(standard.repair_days.routine) is none
 
   claim if succeeds {
@@ -106,6 +116,15 @@ pub fn assess(survey: Survey, standard: Standard, previous: PreviousReport?) -> 
         == (before.has(known)
           and not any repair in result.repairs { continues(repair.defect, known) })
     }
+  }
+
+  // Ids are handed on or issued by the rule, and no two defects share one.
+  claim if succeeds {
+    (every i, repair in result.repairs {
+      is_id_for(repair.id, repair.history, result.ids()[..i], unused) and repair.id < result.next_id
+    })
+      and are_unique(result.ids())
+      and result.next_id.number == next_number(result.ids(), unused)
   }
 
   // The zones restrict what the defects need, and no more than merging calls for.
@@ -151,7 +170,8 @@ pub fn assess(survey: Survey, standard: Standard, previous: PreviousReport?) -> 
   defects = find_defects(survey, standard, as_findings(carried, standard))
   histories = follow(defects, earlier, carried, survey.date)
   cleared = cleared_defects(earlier, histories)
-  repairs = plan_repairs(defects, histories, standard.repair_days, survey.date)
+  numbering = assign_ids(histories, first_unused_id(previous))
+  repairs = plan_repairs(defects, numbering.ids, histories, standard.repair_days, survey.date)
   prove repairs.map(repair => repair.defect) == defects
   zones = plan_zones(line, defects, standard.zones)
   gaps = unmeasured(survey, standard)
@@ -166,6 +186,7 @@ pub fn assess(survey: Survey, standard: Standard, previous: PreviousReport?) -> 
     unmeasured: gaps,
     passed,
     cleared,
+    next_id: numbering.next_id,
     measured,
   }
 }
@@ -253,4 +274,9 @@ pub fn Assessment.clearance_at(self, position: Position) -> Clearance {
   is_in_run = runs_ahead is [run, ..] and run.covers(at)
   prove is_in_run == is_covered(@measured, at)
   if is_in_run { :measured(speed) } else { :unmeasured(speed) }
+}
+
+// Returns the ids of the defects at these indexes, such as those that a zone lists.
+pub fn Assessment.ids_of(self, indexes: [Size]) -> List<DefectId> {
+  indexes.map(index => @repairs[index].id)
 }

@@ -6,9 +6,8 @@ import ./assessment { Assessment }
 import ./ids { DefectId, first_id }
 import ./previous { EarlierDefect, PreviousReport }
 import ./repairs { Repair }
-import ./standard { Fault, Standard, Urgency }
+import ./standard { Fault, Urgency }
 import ./stretch { Stretch }
-import ./text_report { defect_id }
 import ./units { Deviation, Length, Metres, Position, Speed }
 
 data Report is Json {
@@ -42,19 +41,15 @@ data UnmeasuredEntry { from_m: Metres, to_m: Metres, faults: List<Fault> }
 data PassedEntry { from_m: Metres, to_m: Metres }
 
 pub fn json_report(assessment: Assessment) -> Text {
-  repairs = assessment.repairs
   report = Report {
     date: assessment.date,
     is_passed: assessment.is_passed(),
-    defects: List.filled_by(
-      repairs.size,
-      index => defect_entry(index, repairs[index], assessment.standard),
-    ),
+    defects: assessment.repairs.map(repair => defect_entry(repair, assessment)),
     zones: assessment.zones.map(zone => ZoneEntry {
       from_m: zone.stretch.from,
       to_m: zone.stretch.to,
       speed_kmh: zone.speed,
-      fix_to_lift: zone.to_fix.map(defect_id),
+      fix_to_lift: assessment.ids_of(zone.to_fix),
     }),
     unmeasured: assessment.unmeasured.map(entry => UnmeasuredEntry {
       from_m: entry.stretch.from,
@@ -70,24 +65,24 @@ pub fn json_report(assessment: Assessment) -> Text {
   "{json.encode(report)}\n"
 }
 
-fn defect_entry(index: Size, repair: Repair, standard: Standard) -> DefectEntry {
+fn defect_entry(repair: Repair, assessment: Assessment) -> DefectEntry {
   defect = repair.defect
   DefectEntry {
-    id: defect_id(index),
+    id: repair.id,
     fault: defect.fault,
     from_m: defect.stretch.from,
     to_m: defect.stretch.to,
     worst_mm: defect.worst.deviation,
     worst_at_m: defect.worst.at,
     twist_length_m: if defect.worst.check is :twist(which) {
-      standard.twist_lengths[which]
+      assessment.standard.twist_lengths[which]
     } else {
       none
     },
     speed_kmh: defect.grade.speed,
     urgency: repair.urgency,
     deadline: repair.deadline,
-    coincides_with: repair.coincides_with.map(defect_id),
+    coincides_with: assessment.ids_of(repair.coincides_with),
   }
 }
 

@@ -1,6 +1,6 @@
 // What the last survey's report says that the next survey needs to know.
 import time
-import ./ids { DefectId }
+import ./ids { DefectId, first_id }
 import ./standard { Fault }
 import ./stretch { Stretch }
 import ./survey { Survey }
@@ -56,6 +56,8 @@ pub fn PreviousReport.new(
 pub fn earlier_defects(previous: PreviousReport?) -> [EarlierDefect] {
   if previous is some(report) { report.defects } else { [] }
 }
+
+pub fn first_unused_id(previous: PreviousReport?) -> DefectId { previous?.next_id else first_id }
 
 // Why a survey can't follow a report.
 pub type CantFollow =

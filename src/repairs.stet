@@ -2,9 +2,11 @@
 import time
 import ./defects { Defect, is_ascending, is_in_order }
 import ./following { History }
+import ./ids { DefectId }
 import ./standard { RepairDays, Urgency }
 
 pub data Repair {
+  id: DefectId,
   defect: Defect,
   coincides_with: List<Size>,  // The indexes of the defects of other faults on the same track.
   urgency: Urgency,
@@ -27,16 +29,17 @@ pub spec fn coincide(one: Defect, other: Defect) -> Bool {
 // Returns a repair for each defect, at the same index.
 pub fn plan_repairs(
   defects: [Defect],
+  ids: [DefectId],
   histories: [History],
   days: RepairDays,
   surveyed: time.Date,
 ) -> List<Repair> {
   proved require is_in_order(defects)
-  require histories.size == defects.size
+  require ids.size == defects.size, histories.size == defects.size
 
   claim if succeeds { are_repairs_for(result, defects, days, surveyed) }
   claim if succeeds {
-    every i, repair in result { repair.history == histories[i] }
+    every i, repair in result { repair.id == ids[i] and repair.history == histories[i] }
   }
 
   claim if fails {
@@ -60,7 +63,7 @@ pub fn plan_repairs(
     history = histories[index]
     own_deadline = days.deadline(surveyed, urgency) else fail DeadlineTooLate {}
     deadline = min(own_deadline, history.earlier_deadline else own_deadline)
-    repairs.push(Repair { defect, coincides_with, urgency, deadline, history })
+    repairs.push(Repair { id: ids[index], defect, coincides_with, urgency, deadline, history })
   }
 
   repairs

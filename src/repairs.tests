@@ -1,4 +1,4 @@
-import ./fixtures { between, date, defect, sample_standard, survey_date }
+import ./fixtures { between, date, defect, id, sample_standard, survey_date }
 import ./following { History }
 import ./standard { Fault, Grade }
 import ./units { Position }
@@ -14,6 +14,7 @@ fn no_history() -> History {
 fn repairs_for(defects: [Defect]) -> List<Repair> {
   plan_repairs(
     defects.sorted_by(each_one => each_one.stretch.from),
+    List.filled_by(defects.size, index => id(index + 1)),
     defects.map(_ => no_history()),
     sample_standard().repair_days,
     survey_date(),
@@ -42,6 +43,7 @@ test "a deadline that no calendar holds is refused" {
   days = RepairDays { routine: Int.max_value(), priority: 1, urgent: 1, immediate: 0 }
   expect plan_repairs(
     [graded(:top, 0, 5, :routine)],
+    [id(1)],
     [no_history()],
     days,
     survey_date(),

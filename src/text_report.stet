@@ -19,10 +19,7 @@ pub fn text_report(assessment: Assessment) -> Text {
   report += section(
     "Defects",
     ["id", "fault", "where (m)", "worst", "allows", "urgency", "repair by", "coincides with"],
-    List.filled_by(
-      assessment.repairs.size,
-      index => repair_row(index, assessment.repairs[index], assessment.standard),
-    ),
+    assessment.repairs.map(repair => repair_row(repair, assessment)),
   )
   report += section(
     "Restriction zones",
@@ -30,7 +27,7 @@ pub fn text_report(assessment: Assessment) -> Text {
     assessment.zones.map(zone => [
       span(zone.stretch),
       speed_text(zone.speed),
-      id_list(zone.to_fix),
+      id_list(assessment.ids_of(zone.to_fix)),
     ]),
   )
   report
@@ -44,26 +41,23 @@ pub fn text_report(assessment: Assessment) -> Text {
     )
 }
 
-// The name by which reports refer to the defect at an index.
-pub fn defect_id(index: Size) -> DefectId { DefectId { number: index + 1 } }
-
 fn section(title: Str, take headings: List<Text>, take rows: List<List<Text>>) -> Text {
   if rows.is_empty() { return "\n{title}: none\n" }
   rows.insert(0, headings)
   "\n{title}\n{unicode.format_table(rows, [])}"
 }
 
-fn repair_row(index: Size, repair: Repair, standard: Standard) -> List<Text> {
+fn repair_row(repair: Repair, assessment: Assessment) -> List<Text> {
   defect = repair.defect
   [
-    "{defect_id(index)}",
+    "{repair.id}",
     defect.fault.name,
     span(defect.stretch),
-    worst_text(defect.worst, standard),
+    worst_text(defect.worst, assessment.standard),
     speed_text(defect.grade.speed),
     repair.urgency.name,
     "{repair.deadline}",
-    id_list(repair.coincides_with),
+    id_list(assessment.ids_of(repair.coincides_with)),
   ]
 }
 
@@ -74,7 +68,7 @@ fn worst_text(worst: Finding, standard: Standard) -> Text {
   "{size} over {metres(standard.twist_lengths[index])} m from {metres(worst.at)}"
 }
 
-fn id_list(indexes: [Size]) -> Text { indexes.map(index => "{defect_id(index)}").join(", ") }
+fn id_list(ids: [DefectId]) -> Text { ids.map(id => "{id}").join(", ") }
 
 fn speed_text(speed: Speed) -> Text {
   if speed == 0 { "CLOSED" } else { "{speed} km/h" }
