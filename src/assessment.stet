@@ -5,8 +5,8 @@ import ./coverage { Unmeasured, is_listed, is_measured, is_unmeasured, is_whole_
 import ./defects { Defect, are_defects_of, find_defects, is_in_order }
 import ./design { Line }
 import ./following { cleared_defects, continues, follow, is_history_of, status_of }
-import ./ids { DefectId, OutOfIds }
-import ./numbering { are_unique, assign_ids, is_id_for, next_number }
+import ./ids { DefectId, OutOfIds, are_unique }
+import ./numbering { assign_ids, is_id_for, next_number }
 import ./previous {
   CantFollow, EarlierDefect, PreviousReport, check_fits, earlier_defects, first_unused_id,
 }
@@ -22,6 +22,7 @@ import ./zones { Zone, are_zones_for, never_overlap, plan_zones, protect }
 pub type Assessment {
   pub readonly line: Line,
   pub readonly date: time.Date,
+  pub readonly previous_date: time.Date?,  // This is none unless it follows a report.
   pub readonly standard: Standard,
   pub readonly repairs: List<Repair>,
   pub readonly zones: List<Zone>,
@@ -85,7 +86,10 @@ pub fn assess(survey: Survey, standard: Standard, previous: PreviousReport?) -> 
     or survey.date.plus_days(standard.repair_days.routine) is none
 
   claim if succeeds {
-    result.line == survey.line and result.date == survey.date and result.standard == standard
+    result.line == survey.line
+      and result.date == survey.date
+      and result.previous_date == previous?.date
+      and result.standard == standard
   }
 
   // Every bad reading, and every carried defect, is in a defect that's as strict as it needs, and
@@ -180,6 +184,7 @@ pub fn assess(survey: Survey, standard: Standard, previous: PreviousReport?) -> 
   Assessment {
     line,
     date: survey.date,
+    previous_date: previous?.date,
     standard,
     repairs,
     zones,

@@ -19,6 +19,12 @@ pub DefectId is Shown, FromText {
 
 pub const first_id = DefectId { number: 1 }
 
+pub spec fn are_unique(ids: [DefectId]) -> Bool {
+  every later in 0..ids.size {
+    every earlier in 0..later { ids[earlier] != ids[later] }
+  }
+}
+
 pub data OutOfIds {}
 
 pub OutOfIds is Shown {

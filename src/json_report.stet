@@ -1,10 +1,12 @@
 // Writes an assessment for other programs to read, and reads it back for the next survey. These
-// records are the report's layout.
+// records are the report's layout. The optional fields that end them are written only when a survey
+// follows a previous report.
 import json { Json }
 import time
 import ./assessment { Assessment }
+import ./following { Status }
 import ./ids { DefectId, first_id }
-import ./previous { EarlierDefect, PreviousReport }
+import ./previous { EarlierDefect, PreviousReport, check_ids }
 import ./repairs { Repair }
 import ./standard { Fault, Urgency }
 import ./stretch { Stretch }
@@ -17,7 +19,13 @@ data Report is Json {
   zones: List<ZoneEntry>,
   unmeasured: List<UnmeasuredEntry>,
   passed: List<PassedEntry>,
+  next_id: DefectId? = none,
+  cleared: List<ClearedEntry>? = none,
 }
+  // Guessing at one that's missing could reuse an id, or make an old defect look younger.
+  where (cleared is none) == (next_id is none)
+      and defects.all(entry => entry.has_fields_for(next_id is not none)),
+    "must have all the fields that --previous adds, or none of them"
 
 data DefectEntry {
   id: DefectId,
@@ -31,16 +39,30 @@ data DefectEntry {
   urgency: Urgency,
   deadline: time.Date,
   coincides_with: List<DefectId>,
+  status: Status? = none,
+  first_seen: time.Date? = none,
+  is_overdue: Bool? = none,
+  continues: List<DefectId>? = none,
 }
   where from_m < to_m, "must start before it ends",
     (twist_length_m is not none) == (fault == :twist),
     "must have a twist_length_m if it's a twist, and not otherwise"
 
+fn DefectEntry.has_fields_for(self, is_follow_up: Bool) -> Bool {
+  [@status is none, @first_seen is none, @is_overdue is none, @continues is none].all(
+    is_missing => is_missing != is_follow_up
+  )
+}
+
 data ZoneEntry { from_m: Metres, to_m: Metres, speed_kmh: Speed, fix_to_lift: List<DefectId> }
 data UnmeasuredEntry { from_m: Metres, to_m: Metres, faults: List<Fault> }
 data PassedEntry { from_m: Metres, to_m: Metres }
 
+data ClearedEntry { id: DefectId, fault: Fault, from_m: Metres, to_m: Metres }
+  where from_m < to_m, "must start before it ends"
+
 pub fn json_report(assessment: Assessment) -> Text {
+  is_follow_up = assessment.previous_date is not none
   report = Report {
     date: assessment.date,
     is_passed: assessment.is_passed(),
@@ -60,6 +82,8 @@ pub fn json_report(assessment: Assessment) -> Text {
       from_m: stretch.from,
       to_m: stretch.to,
     }),
+    next_id: if is_follow_up { assessment.next_id } else { none },
+    cleared: if is_follow_up { assessment.cleared.map(cleared_entry) } else { none },
   }
 
   "{json.encode(report)}\n"
@@ -67,7 +91,7 @@ pub fn json_report(assessment: Assessment) -> Text {
 
 fn defect_entry(repair: Repair, assessment: Assessment) -> DefectEntry {
   defect = repair.defect
-  DefectEntry {
+  entry = DefectEntry {
     id: repair.id,
     fault: defect.fault,
     from_m: defect.stretch.from,
@@ -84,6 +108,24 @@ fn defect_entry(repair: Repair, assessment: Assessment) -> DefectEntry {
     deadline: repair.deadline,
     coincides_with: assessment.ids_of(repair.coincides_with),
   }
+
+  if assessment.previous_date is none { return entry }
+  DefectEntry {
+    ..entry,
+    status: repair.history.status,
+    first_seen: repair.history.first_seen,
+    is_overdue: repair.is_overdue_on(assessment.date),
+    continues: repair.history.continues,
+  }
+}
+
+fn cleared_entry(defect: EarlierDefect) -> ClearedEntry {
+  ClearedEntry {
+    id: defect.id,
+    fault: defect.fault,
+    from_m: defect.stretch.from,
+    to_m: defect.stretch.to,
+  }
 }
 
 pub fn read_report(text: Str) -> PreviousReport {
@@ -96,11 +138,21 @@ pub fn read_report(text: Str) -> PreviousReport {
     worst_at: entry.worst_at_m,
     twist_length: entry.twist_length_m,
     deadline: entry.deadline,
-    first_seen: report.date,
+    first_seen: entry.first_seen else report.date,
   })
 
-  next_id = id_after(defects)
+  next_id = report.next_id else id_after(defects)
+  check_all_ids(report, next_id)
   PreviousReport(report.date, defects, next_id)
+}
+
+// An id that was cleared, or joined into another defect, mustn't be issued again either.
+fn check_all_ids(report: Report, next_id: DefectId) {
+  cleared = report.cleared else return
+  check_ids(report.defects.map(entry => entry.id) + cleared.map(entry => entry.id), next_id)
+  for entry in report.defects {
+    if entry.continues is some(ids) { check_ids(ids, next_id) }
+  }
 }
 
 fn id_after(defects: [EarlierDefect]) -> DefectId {

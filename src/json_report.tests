@@ -1,8 +1,8 @@
 import ./assessment { assess }
 import ./design { Curve, Line }
 import ./fixtures {
-  between, date, id, perfect, perfect_readings, sample_standard, straight_line, survey_date,
-  survey_of,
+  between, date, earlier_defect, id, report_of, perfect, perfect_readings, sample_standard,
+  straight_line, survey_date, survey_of,
 }
 import ./random_survey { random_survey }
 import ./survey { Survey }
@@ -115,4 +115,60 @@ test "an id has to be spelled as reports spell it" {
   wrong = each("", "D", "2", "d2", "D0", "D02", "D+2", "D-2", "D2 ", "D9223372036854775808")
   expect report_refusal(report_of_dip().replace(`"id":"D2"`, "\"id\":\"{wrong}\""))
     == `"defects[1].id": must be an id, such as D1`
+}
+
+// The report of a survey that finds D3 again, after its deadline, and clears D7.
+fn follow_up() -> Text {
+  var readings = perfect_readings(50)
+  readings[15].gauge = 1447
+  previous = report_of([earlier_defect(7, 30, 32), earlier_defect(3, 13, 15)])
+  json_report(
+    assess(Survey(straight_line(50), date("2027-01-30"), readings), sample_standard(), previous)
+  )
+}
+
+test "a follow-up has each defect's history, and hands it on to the next survey" {
+  expect follow_up()
+    == `{"date":"2027-01-30","is_passed":false,"defects":[`
+      + `{"id":"D3","fault":"gauge","from_m":14.000,"to_m":16.000,"worst_mm":12.00,`
+      + `"worst_at_m":15.000,"speed_kmh":50,"urgency":"routine","deadline":"2027-01-29",`
+      + `"coincides_with":[],"status":"repeat","first_seen":"2027-01-01","is_overdue":true,`
+      + `"continues":["D3"]}],"zones":[],"unmeasured":[],`
+      + `"passed":[{"from_m":0.000,"to_m":14.000},{"from_m":16.000,"to_m":50.000}],`
+      + `"next_id":"D20","cleared":[{"id":"D7","fault":"gauge","from_m":30.000,"to_m":32.000}]}`
+      + "\n"
+
+  previous = read_report(follow_up())
+  expect previous.date == date("2027-01-30") and previous.next_id == id(20)
+  expect previous.defects
+    == [EarlierDefect { ..earlier_defect(3, 14, 16), worst: 12, worst_at: 15 }]
+}
+
+test "a follow-up that has lost one of its own fields is refused" {
+  field = each(
+    `,"status":"repeat"`,
+    `,"first_seen":"2027-01-01"`,
+    `,"is_overdue":true`,
+    `,"continues":["D3"]`,
+    `,"next_id":"D20"`,
+    `,"cleared":[{"id":"D7","fault":"gauge","from_m":30.000,"to_m":32.000}]`,
+  )
+  expect report_refusal(follow_up().replace(field, ""))
+    == "must have all the fields that --previous adds, or none of them"
+}
+
+test "the rules on ids and ends cover the cleared and continued defects too" {
+  (right, wrong, reason) = each(
+    (`"D20"`, `"D7"`, "next_id is D7, which isn't above D7"),
+    (`["D3"]`, `["D3","D21"]`, "next_id is D20, which isn't above D21"),
+    (`"D7"`, `"D3"`, "two defects have the id D3"),
+    (
+      `"cleared":[`,
+      `"cleared":[{"id":"D7","fault":"top","from_m":1,"to_m":2},`,
+      "two defects have the id D7",
+    ),
+    (`"to_m":32.000`, `"to_m":30`, `"cleared[0]": must start before it ends`),
+  )
+  expect report_refusal(follow_up().replace(right, wrong)) == reason
+  expect read_report(follow_up().replace("D20", "D8")).next_id == id(8)
 }

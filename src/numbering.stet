@@ -1,6 +1,6 @@
 // Gives each defect an id that lasts from one survey to the next.
 import ./following { History }
-import ./ids { DefectId }
+import ./ids { DefectId, are_unique }
 
 pub data Numbering { ids: List<DefectId>, next_id: DefectId }
 
@@ -18,12 +18,6 @@ pub spec fn is_id_for(id: DefectId, history: History, taken: [DefectId], unused:
 
 pub spec fn next_number(taken: [DefectId], unused: DefectId) -> Int {
   unused.number + taken.count(id => id >= unused)
-}
-
-pub spec fn are_unique(ids: [DefectId]) -> Bool {
-  every later in 0..ids.size {
-    every earlier in 0..later { ids[earlier] != ids[later] }
-  }
 }
 
 // Returns an id for each history, at the same index. The chain hasn't used any from `unused` on.

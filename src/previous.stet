@@ -1,6 +1,6 @@
 // What the last survey's report says that the next survey needs to know.
 import time
-import ./ids { DefectId, first_id }
+import ./ids { DefectId, are_unique, first_id }
 import ./standard { Fault }
 import ./stretch { Stretch }
 import ./survey { Survey }
@@ -38,18 +38,23 @@ pub IdError is Shown {
   }
 }
 
+pub fn check_ids(ids: [DefectId], next_id: DefectId) {
+  claim succeeds == (are_unique(ids) and every id in ids { id < next_id })
+
+  var seen = Set<DefectId>()
+  for id in ids {
+    if seen.has(id) { fail IdError.repeated(id) }
+    if id >= next_id { fail IdError.not_below_next(id, next_id) }
+    seen.add(id)
+  }
+}
+
 pub fn PreviousReport.new(
   date: time.Date,
   take defects: List<EarlierDefect>,
   next_id: DefectId,
 ) -> PreviousReport fails IdError {
-  var seen = Set<DefectId>()
-  for defect in defects {
-    if seen.has(defect.id) { fail IdError.repeated(defect.id) }
-    if defect.id >= next_id { fail IdError.not_below_next(defect.id, next_id) }
-    seen.add(defect.id)
-  }
-
+  check_ids(defects.map(defect => defect.id), next_id)
   PreviousReport { date, defects, next_id }
 }
 
