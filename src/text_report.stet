@@ -2,6 +2,7 @@
 import unicode
 import ./assessment { Assessment }
 import ./findings { Finding }
+import ./following { History }
 import ./ids { DefectId }
 import ./repairs { Repair }
 import ./standard { Standard }
@@ -16,11 +17,27 @@ pub fn text_report(assessment: Assessment) -> Text {
     "Survey of {assessment.date}, {span(line)} m at {assessment.line.speed} km/h: {verdict}\n"
   report += "{metres(passed)} of {metres(line.length())} m passed\n"
 
+  var headings: List<Text> = ["id", "fault", "where (m)", "worst", "allows", "urgency", "repair by"]
+  if assessment.previous_date is some(previous_date) {
+    overdue = assessment.repairs.count(repair => repair.is_overdue_on(assessment.date))
+    report += "{overdue.with_noun("repair", "repairs")} overdue\n"
+    report += "Follows the survey of {previous_date}\n"
+    headings += ["status", "first seen", "continues"]
+  }
+
   report += section(
     "Defects",
-    ["id", "fault", "where (m)", "worst", "allows", "urgency", "repair by", "coincides with"],
+    headings + ["coincides with"],
     assessment.repairs.map(repair => repair_row(repair, assessment)),
   )
+  if assessment.previous_date is not none {
+    report += section(
+      "Cleared defects",
+      ["id", "fault", "where (m)"],
+      assessment.cleared.map(defect => ["{defect.id}", defect.fault.name, span(defect.stretch)]),
+    )
+  }
+
   report += section(
     "Restriction zones",
     ["where (m)", "speed", "fix to lift"],
@@ -49,16 +66,23 @@ fn section(title: Str, take headings: List<Text>, take rows: List<List<Text>>) -
 
 fn repair_row(repair: Repair, assessment: Assessment) -> List<Text> {
   defect = repair.defect
-  [
+  mark = if repair.is_overdue_on(assessment.date) { " OVERDUE" } else { "" }
+  var row: List<Text> = [
     "{repair.id}",
     defect.fault.name,
     span(defect.stretch),
     worst_text(defect.worst, assessment.standard),
     speed_text(defect.grade.speed),
     repair.urgency.name,
-    "{repair.deadline}",
-    id_list(assessment.ids_of(repair.coincides_with)),
+    "{repair.deadline}{mark}",
   ]
+  if assessment.previous_date is not none { row += history_cells(repair.history) }
+  row + [id_list(assessment.ids_of(repair.coincides_with))]
+}
+
+fn history_cells(history: History) -> List<Text> {
+  continues: Text = if history.continues.is_empty() { "none" } else { id_list(history.continues) }
+  [history.status.name, "{history.first_seen}", continues]
 }
 
 fn worst_text(worst: Finding, standard: Standard) -> Text {

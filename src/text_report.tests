@@ -1,6 +1,10 @@
 import ./assessment { assess }
-import ./fixtures { between, canted, date, indexes_of, sample_standard, survey_of }
+import ./fixtures {
+  between, canted, date, earlier_defect, indexes_of, perfect_readings, report_of, sample_standard,
+  straight_line, survey_of,
+}
 import ./random_survey { random_survey }
+import ./survey { Survey }
 import ./units { Millimetres }
 
 // Returns the cells of each row under a title. Columns are at least two spaces apart.
@@ -66,4 +70,34 @@ test "a twist is reported over the length that it was taken over" {
   ramp = List.filled_by(6, metre => canted(Metres(metre), Millimetres(4 * metre)))
   assessment = assess(survey_of(5, ramp), sample_standard(), none)
   expect text_report(assessment).contains("+18 mm over 4.5 m from 0")
+}
+
+// Reports a new defect, a joined one and a carried one. The last two are due on 29 January.
+fn follow_up_on(day: Str) -> Text {
+  var readings = perfect_readings(40)
+  for metre in [5, 15] { readings[metre].gauge = 1447 }
+  previous = report_of([
+    earlier_defect(10, 13, 15),
+    earlier_defect(9, 15, 17),
+    earlier_defect(7, 30, 32.5),
+    earlier_defect(2, 44, 46),
+  ])
+  text_report(assess(Survey(straight_line(50), date(day), readings), sample_standard(), previous))
+}
+
+test "a follow-up shows each defect's history and what's cleared, and marks and counts late repairs" {
+  report = follow_up_on("2027-01-30")
+  expect report.lines()[2..4] == ["2 repairs overdue", "Follows the survey of 2027-01-01"]
+  expect rows_under("Defects", report).map(row => row[..1] + row[6..]) == [
+    ["D20", "2027-04-30", "new", "2027-01-30", "none"],
+    ["D9", "2027-01-29 OVERDUE", "repeat", "2027-01-01", "D9, D10"],
+    ["D2", "2027-01-29 OVERDUE", "carried", "2027-01-01", "D2"],
+  ]
+  expect rows_under("Cleared defects", report) == [["D7", "gauge", "30 to 32.5"]]
+  expect rows_under("Restriction zones", report) == [["35 to 50", "30 km/h", "D2"]]
+}
+
+test "nothing is overdue on the day of its deadline" {
+  report = follow_up_on("2027-01-29")
+  expect report.lines()[2] == "0 repairs overdue" and not report.contains("OVERDUE")
 }
