@@ -3,16 +3,20 @@ import io
 import json { Json }
 import system
 import time
-import trambands { Line, Reading, Standard, Survey, assess, json_report, read_csv, text_report }
+import trambands {
+  Line, PreviousReport, Reading, Standard, Survey, assess, json_report, read_csv, read_report,
+  text_report,
+}
 
 // Finds a tram line's defects, repair deadlines and speed restrictions. Exits with 0 if the whole
 // line is passed, 1 if it isn't, 2 for bad input, and 3 if the report couldn't be written.
 data Options {
-  readings: cli.File,  // the measurements, as CSV
-  line: cli.File,      // the line's design, as JSON
-  standard: cli.File,  // the operator's tables, as JSON
-  date: time.Date,     // the day of the survey, from which deadlines count
-  wants_json: Bool,    // write the report as JSON
+  readings: cli.File,   // the measurements, as CSV
+  line: cli.File,       // the line's design, as JSON
+  standard: cli.File,   // the operator's tables, as JSON
+  date: time.Date,      // the day of the survey, from which deadlines count
+  previous: cli.File?,  // the last survey's JSON report, whose defects are followed
+  wants_json: Bool,     // write the report as JSON
 }
 
 Options is cli.Cli {
@@ -20,6 +24,7 @@ Options is cli.Cli {
   line as "--line FILE"
   standard as "--standard FILE"
   date as "--date YYYY-MM-DD"
+  previous as "--previous FILE"
   wants_json as "--json"
 }
 
@@ -40,13 +45,21 @@ fn read_readings(file: cli.File) -> List<Reading> {
   read_csv(text) catch e { fail BadInput { message: "{file.path()}: {e}" } }
 }
 
+fn read_previous(file: cli.File) -> PreviousReport {
+  text = read_text(file)
+  read_report(text) catch e {
+    fail BadInput { message: "{file.path()} isn't a usable JSON report: {e}" }
+  }
+}
+
 data Outcome { report: Text, is_passed: Bool }
 
 fn run(options: Options) -> Outcome {
   line = read_json<Line>(options.line)
   standard = read_json<Standard>(options.standard)
   readings = read_readings(options.readings)
-  assessment = assess(Survey(line, options.date, readings), standard) catch e {
+  previous = options.previous.map(file => read_previous(file))
+  assessment = assess(Survey(line, options.date, readings), standard, previous) catch e {
     fail BadInput { message: "{e}" }
   }
 

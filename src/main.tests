@@ -5,6 +5,8 @@ const example_line: Str = embed "../example/line.json"
 const example_standard: Str = embed "../example/standard.json"
 const example_readings: Str = embed "../example/readings.csv"
 const example_report: Str = embed "../example/report.txt"
+const example_next_readings: Str = embed "../example/next_readings.csv"
+const example_next_report: Str = embed "../example/next_report.txt"
 
 const command = "readings.csv --line line.json --standard standard.json --date 2027-01-05"
 const header = "position_m,gauge_mm,cant_mm,top_mm,versine_mm\n"
@@ -206,5 +208,14 @@ test "a line is refused unless its gauge is above 0" with scenarios {
     expect run_command(command) == refused("line.json: needs a gauge_mm above 0")
     write_file("line.json", example_line.replace("1435", "0.01"))
     expect run_command(command).exit_code == 1
+  })
+}
+
+test "the example's second survey follows its first" with scenarios {
+  with_example(() => {
+    write_file("first.json", run_command("{command} --json").stdout)
+    write_file("readings.csv", example_next_readings)
+    expect run_command(command.replace("01-05", "01-20 --previous first.json"))
+      == CommandResult { exit_code: 1, stdout: example_next_report }
   })
 }

@@ -5,13 +5,15 @@ import tasks
 import time
 import trambands {
   Curve, Direction, Length, Line, Metres, Reading, Standard, Survey, assess, json_report, read_csv,
-  text_report,
+  read_report, text_report,
 }
 
 const example_line: Str = embed "../example/line.json"
 const example_standard: Str = embed "../example/standard.json"
 const example_readings: Str = embed "../example/readings.csv"
 const example_report: Str = embed "../example/report.txt"
+const example_next_readings: Str = embed "../example/next_readings.csv"
+const example_next_report: Str = embed "../example/next_report.txt"
 
 test "another project can assess the example, and read the answers" {
   line = json.decode_strict<Line>(example_line)
@@ -59,4 +61,20 @@ test "another project can name the rail that's measured" {
   survey = Survey(Line { ..line, versine_rail }, date, readings)
   assessment = assess(survey, json.decode_strict<Standard>(example_standard))
   expect assessment.is_passed() == (versine_rail == :left)
+}
+
+test "another project can follow one survey with the next" {
+  line = json.decode_strict<Line>(example_line)
+  standard = json.decode_strict<Standard>(example_standard)
+  [first_day, next_day] =
+    [5, 20].filter_map(day => time.Date.of(2027, 1, day)) else panic("those are dates")
+  first = assess(Survey(line, first_day, read_csv(example_readings)), standard)
+  previous = read_report(json_report(first))
+  next = assess(Survey(line, next_day, read_csv(example_next_readings)), standard, previous)
+
+  expect next.repairs.map(repair => repair.history.status) == [:carried, :repeat, :new]
+  expect next.repairs.map(repair => repair.is_overdue_on(next_day)) == [false, true, false]
+  expect next.cleared.map(defect => "{defect.id}") == ["D3", "D4", "D5"]
+  expect next.ids_of(next.zones[0].to_fix) == [first.repairs[1].id]
+  expect text_report(next) == example_next_report
 }
