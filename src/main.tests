@@ -219,3 +219,222 @@ test "the example's second survey follows its first" with scenarios {
       == CommandResult { exit_code: 1, stdout: example_next_report }
   })
 }
+
+// The rest follow defects along 200 m of straight track, which is read every 2 m.
+
+data Cell { at: Int, column: Size, value: Text }
+
+fn gauge_at(at: Int, value: Str) -> Cell { Cell { at, column: 1, value } }
+fn cant_at(at: Int, value: Str) -> Cell { Cell { at, column: 2, value } }
+fn top_at(at: Int, value: Str) -> Cell { Cell { at, column: 3, value } }
+
+// Returns readings that are sound, except for these cells.
+fn readings_with(cells: [Cell], last: Int = 200) -> Text {
+  var rows: List<List<Text>> =
+    List.filled_by(last / 2 + 1, index => ["{2 * index}", "1435", "0", "0", "0"])
+  for cell in cells { rows[cell.at / 2][cell.column] = cell.value }
+  header + rows.map(row => row.join(",") + "\n").join("")
+}
+
+fn survey_on(day: Str, readings: Str, after: CommandResult?) -> CommandResult {
+  write_file("readings.csv", readings)
+  dated = command.replace("01-05", "{day} --json")
+  previous = after else return run_command(dated)
+  write_file("previous.json", previous.stdout)
+  run_command("{dated} --previous previous.json")
+}
+
+// Gives the scene a first report, whose one defect is wide gauge at 100 m.
+fn with_report_a(scene: fn(CommandResult)) {
+  with_example(() => {
+    write_file("line.json", short_line.replace("40", "200"))
+    scene(survey_on("01-05", readings_with([gauge_at(100, "1453")]), none))
+  })
+}
+
+// Returns some fields of each entry in one of a JSON report's lists, without quotes or years.
+fn listed(result: CommandResult, list: Str, fields: Str) -> List<Text> {
+  {
+    json.parse(result.stdout).at(list).items().map(entry => {
+      values = fields.words().map(field => entry.at(field).json()).join(" ")
+      values.replace(`"`, "").replace("2027-", "").replace(".000", "").replace(".00", "")
+    })
+  } catch e {
+    panic("the report can't be read: {e}")
+  }
+}
+
+fn defects_in(result: CommandResult) -> List<Text> {
+  listed(result, "defects", "id fault status from_m to_m speed_kmh urgency deadline")
+}
+
+fn histories_in(result: CommandResult) -> List<Text> {
+  listed(result, "defects", "continues first_seen is_overdue")
+}
+
+fn zones_in(result: CommandResult) -> List<Text> {
+  listed(result, "zones", "from_m to_m speed_kmh fix_to_lift")
+}
+
+fn cleared_in(result: CommandResult) -> List<Text> {
+  listed(result, "cleared", "id fault from_m to_m")
+}
+
+test "an unrepaired defect keeps its id and deadline, and becomes overdue" with scenarios {
+  with_report_a(a => {
+    readings = readings_with([gauge_at(100, "1453"), top_at(20, "12")])
+    due = survey_on("02-02", readings, a)
+    expect defects_in(due)
+      == ["D2 top new 18 22 50 routine 05-03", "D1 gauge repeat 98 102 30 priority 02-02"]
+    expect histories_in(due) == ["[] 02-02 false", "[D1] 01-05 false"]
+    expect zones_in(due) == ["85 115 30 [D1]"] and due.stdout.contains(`"next_id":"D3"`)
+
+    late = survey_on("02-03", readings, due)
+    expect defects_in(late)
+      == ["D2 top repeat 18 22 50 routine 05-03", "D1 gauge repeat 98 102 30 priority 02-02"]
+    expect histories_in(late) == ["[D2] 02-02 false", "[D1] 01-05 true"]
+  })
+}
+
+test "a defect may get worse or better, but one that only touches it is another" with scenarios {
+  with_report_a(a => {
+    worse = survey_on("01-10", readings_with([gauge_at(102, "1460")]), a)
+    expect defects_in(worse) == ["D1 gauge repeat 100 104 10 urgent 01-17"]
+
+    better = survey_on("01-10", readings_with([gauge_at(100, "1447")]), a)
+    expect defects_in(better) == ["D1 gauge repeat 98 102 50 routine 02-02"]
+    expect zones_in(better).is_empty()
+
+    beside = survey_on("01-10", readings_with([gauge_at(104, "1453")]), a)
+    expect defects_in(beside) == ["D2 gauge new 102 106 30 priority 02-07"]
+    expect cleared_in(beside) == ["D1 gauge 98 102"]
+  })
+}
+
+test "a repaired defect is listed as cleared once, and its id isn't used again" with scenarios {
+  with_report_a(a => {
+    sound = survey_on("01-05", readings_with([]), a)
+    expect sound.exit_code == 0 and sound.stdout.contains(`"is_passed":true`)
+    expect cleared_in(sound) == ["D1 gauge 98 102"] and sound.stdout.contains(`"next_id":"D2"`)
+
+    again = survey_on("03-01", readings_with([gauge_at(100, "1453")]), sound)
+    expect defects_in(again) == ["D2 gauge new 98 102 30 priority 03-29"]
+    expect histories_in(again) == ["[] 03-01 false"] and cleared_in(again).is_empty()
+  })
+}
+
+test "a defect is carried while any of its track is unmeasured for its fault" with scenarios {
+  with_report_a(a => {
+    blank = survey_on("02-01", readings_with([gauge_at(102, "")]), a)
+    elsewhere = survey_on("03-01", readings_with([], 40), blank)
+    for result in [blank, elsewhere] {
+      expect defects_in(result) == ["D1 gauge carried 98 102 30 priority 02-02"]
+      expect listed(result, "defects", "worst_mm worst_at_m") == ["18 100"]
+      expect zones_in(result) == ["85 115 30 [D1]"]
+    }
+
+    expect listed(blank, "unmeasured", "from_m to_m faults") == ["100 104 [gauge]"]
+    expect histories_in(elsewhere) == ["[D1] 01-05 true"]
+
+    other_fault = survey_on("02-01", readings_with([top_at(100, "")]), a)
+    expect defects_in(other_fault).is_empty() and cleared_in(other_fault) == ["D1 gauge 98 102"]
+
+    joined = survey_on("02-01", readings_with([gauge_at(100, ""), gauge_at(102, "1447")]), a)
+    expect defects_in(joined) == ["D1 gauge carried 98 104 30 priority 02-02"]
+    expect listed(joined, "defects", "worst_mm worst_at_m") == ["18 100"]
+    expect zones_in(joined) == ["85 120 30 [D1]"]
+  })
+}
+
+test "a carried defect coincides with others, but goes up only one step" with scenarios {
+  with_report_a(a => {
+    readings = readings_with([gauge_at(100, ""), top_at(100, "12")])
+    first = survey_on("01-10", readings, a)
+    expect defects_in(first)
+      == ["D1 gauge carried 98 102 30 urgent 01-17", "D2 top new 98 102 50 priority 02-07"]
+    expect listed(first, "defects", "coincides_with") == ["[D2]", "[D1]"]
+
+    second = survey_on("01-11", readings, first)
+    expect listed(second, "defects", "id urgency deadline")
+      == ["D1 urgent 01-17", "D2 priority 02-07"]
+
+    alone = survey_on("01-12", readings_with([gauge_at(100, "")]), second)
+    expect defects_in(alone) == ["D1 gauge carried 98 102 30 priority 01-17"]
+    expect cleared_in(alone) == ["D2 top 98 102"]
+  })
+}
+
+test "defects that join and split keep their earliest dates" with scenarios {
+  with_report_a(a => {
+    two = survey_on("01-10", readings_with([gauge_at(92, "1460"), gauge_at(100, "1453")]), a)
+    expect defects_in(two)
+      == ["D2 gauge new 90 94 10 urgent 01-17", "D1 gauge repeat 98 102 30 priority 02-02"]
+    expect zones_in(two) == ["75 115 10 [D2,D1]"]
+
+    joined =
+      survey_on("01-12", readings_with([92, 94, 96, 98, 100].map(at => gauge_at(at, "1447"))), two)
+    expect defects_in(joined) == ["D1 gauge repeat 90 102 50 routine 01-17"]
+    expect histories_in(joined) == ["[D1,D2] 01-05 false"] and cleared_in(joined).is_empty()
+
+    split = survey_on("01-14", readings_with([gauge_at(92, "1447"), gauge_at(100, "1447")]), joined)
+    expect defects_in(split)
+      == ["D1 gauge repeat 90 94 50 routine 01-17", "D3 gauge repeat 98 102 50 routine 01-17"]
+    expect histories_in(split) == ["[D1] 01-05 false", "[D1] 01-05 false"]
+    expect split.stdout.contains(`"next_id":"D4"`)
+  })
+}
+
+test "a twist is carried only by a standard that has its length" with scenarios {
+  with_report_a(_ => {
+    step =
+      List.filled_by(101, index => cant_at(2 * index, if index <= 50 { "-7.5" } else { "7.5" }))
+    twisted = survey_on("01-05", readings_with(step), none)
+    blank = readings_with([cant_at(104, "")])
+    carried = survey_on("01-06", blank, twisted)
+    expect defects_in(carried) == ["D1 twist carried 98 104 10 urgent 01-12"]
+    expect listed(carried, "defects", "worst_mm twist_length_m worst_at_m") == ["15 2 100"]
+
+    write_file("standard.json", example_standard.replace("[2, 6]", "[3, 6]"))
+    expect survey_on("01-06", blank, twisted) == refused(
+      "the previous report's D1 has to be carried, but the standard lacks its twist length of 2.000 m"
+    )
+    sound = survey_on("01-06", readings_with([]), twisted)
+    expect sound.exit_code == 0 and cleared_in(sound) == ["D1 twist 98 104"]
+  })
+}
+
+test "a previous report that doesn't fit today's survey is refused" with scenarios {
+  with_report_a(a => {
+    expect survey_on("01-04", readings_with([]), a)
+      == refused("the previous report is dated 2027-01-05, which is after this survey")
+
+    mild = survey_on("01-05", readings_with([gauge_at(100, "1447")]), none)
+    write_file(
+      "standard.json",
+      example_standard.replace(`"wide_gauge_mm": 10`, `"wide_gauge_mm": 12`),
+    )
+    expect survey_on("01-10", readings_with([], 40), mild) == refused(
+      "the previous report's D1 has to be carried, but it's within the standard's tolerances"
+    )
+
+    write_file("line.json", short_line.replace("40", "100"))
+    expect survey_on("01-10", readings_with([], 100), a)
+      == refused("the previous report's D1 isn't wholly on the line")
+  })
+}
+
+test "a file that isn't a sound report is refused" with scenarios {
+  with_report_a(a => {
+    readings = readings_with([gauge_at(100, "1453"), top_at(20, "12")])
+    report = survey_on("02-02", readings, a).stdout
+    damaged: List<(Text, Text)> = [
+      (`{}`, `"date": is needed`),
+      (report.replace(`"D2"`, `"D1"`), "two defects have the id D1"),
+      (report.replace(`"D3"`, `"D2"`), "next_id is D2, which isn't above D2"),
+    ]
+    for (stdout, reason) in damaged {
+      expect survey_on("02-03", readings, CommandResult { stdout })
+        == refused("previous.json isn't a usable JSON report: {reason}")
+    }
+  })
+}
