@@ -4,13 +4,20 @@ import time
 import ./assessment { Assessment, assess }
 import ./design { Curve, Line }
 import ./fixtures { between, survey_date }
-import ./random_survey { random_survey }
+import ./json_report { json_report, read_report }
+import ./random_survey { random_surveys }
+import ./repairs { Repair }
 import ./standard { Check, Fault, Limits, Standard }
 import ./stretch { Stretch }
 import ./survey { Reading, Survey }
 import ./units { Metres, Millimetres }
 
-type Model { line: Line, standard: Standard, readings: List<Reading> }
+type Model {
+  line: Line,
+  standard: Standard,
+  readings: List<Reading>,
+  before: List<Assessment>,  // All the chain's earlier ones, which haven't been through JSON.
+}
 
 data Value { at: Metres, size: Millimetres }
 
@@ -22,6 +29,7 @@ data Flaw {
   track: Stretch,
   speed: Int,
   rank: Int,
+  is_carried: Bool = false,
 }
 
 // A defect, with all of its bad readings.
@@ -228,10 +236,38 @@ fn Model.flaws(self, fault: Fault) -> List<Flaw> {
   flaws.filter_map(flaw => flaw)
 }
 
+fn Model.earlier(self) -> List<Repair> { @before.last()?.repairs else [] }
+
+fn Model.continued(self, cluster: Cluster) -> List<Repair> {
+  @earlier().filter(
+    repair => repair.defect.fault == cluster.fault and overlap(repair.defect.stretch, cluster.track)
+  )
+}
+
+fn Model.carried_flaws(self, fault: Fault) -> List<Flaw> {
+  last = @before.last() else return []
+  gaps = @gaps(fault)
+  var flaws = List<Flaw?>()
+  for repair in last.repairs {
+    (track, worst) = (repair.defect.stretch, repair.defect.worst)
+    if repair.defect.fault != fault or not gaps.any(gap => overlap(gap, track)) { continue }
+    match worst.check {
+      :twist(which) => for index, length in @standard.twist_lengths {
+        if length == last.standard.twist_lengths[which] {
+          flaws.push(@flaw(:twist(index), worst.at, worst.deviation, track.from, track.to))
+        }
+      }
+      else => flaws.push(@flaw(worst.check, worst.at, worst.deviation, track.from, track.to))
+    }
+  }
+
+  flaws.filter_map(flaw => Flaw { ..try flaw, is_carried: true })
+}
+
 fn Model.clusters(self) -> List<Cluster> {
   var clusters = List<Cluster>()
   for fault in Fault.all {
-    for flaw in @flaws(fault) {
+    for flaw in @flaws(fault) + @carried_flaws(fault) {
       var joined = Cluster { fault, track: flaw.track, flaws: [flaw] }
       while clusters.find_where(
         other => other.fault == fault and overlap(other.track, joined.track)
@@ -346,9 +382,20 @@ fn indexes_where(clusters: [Cluster], is_wanted: fn(Cluster) -> Bool) -> List<Si
   indexes
 }
 
-fn drawn(seed: u32) -> (Assessment, Model) {
-  (survey, standard) = random_survey(seed)
-  (assess(survey, standard, none), Model { line: survey.line, standard, readings: survey.readings })
+// Returns the last of a chain of surveys, each of which follows the JSON report of the one before.
+fn drawn(seed: u32, count: Int = 1) -> (Assessment, Model) {
+  surveys = random_surveys(seed, count)
+  var chain = List<Assessment>()
+  for (survey, standard) in surveys {
+    previous = chain.last().map(last => read_report(json_report(last)))
+    chain.push(assess(survey, standard, previous))
+  }
+
+  (survey, standard) = surveys[count - 1]
+  (
+    chain[count - 1],
+    Model { line: survey.line, standard, readings: survey.readings, before: chain[..count - 1] },
+  )
 }
 
 test "the design agrees with the model at every reading" (seed: u32) {
@@ -373,7 +420,7 @@ test "track that's built as drawn has no alignment defect, whichever rail is mea
 }
 
 test "defects and repairs agree with the model" (seed: u32) {
-  (assessment, model) = drawn(seed)
+  (assessment, model) = drawn(seed, each(1, 3))
   clusters = model.clusters()
   expect assessment.repairs.size == clusters.size
   for index, cluster in clusters {
@@ -396,13 +443,42 @@ test "defects and repairs agree with the model" (seed: u32) {
     rank = min(worst.rank + min(partners.size, 1), 3)
     days = model.standard.repair_days
     expect repair.coincides_with == partners and Int(repair.urgency) == rank
-    expect time.days_between(assessment.date, repair.deadline)
-      == [days.routine, days.priority, days.urgent, days.immediate][rank]
+    var allowed =
+      model.continued(cluster).map(other => time.days_between(assessment.date, other.deadline))
+    allowed.push([days.routine, days.priority, days.urgent, days.immediate][rank])
+    expect time.days_between(assessment.date, repair.deadline) == allowed.min()
   }
 }
 
+test "ids, histories and cleared defects agree with the model" (seed: u32) {
+  (assessment, model) = drawn(seed, each(1, 2, 4))
+  clusters = model.clusters()
+  var highest =
+    model.before.flat_map(other => other.repairs.map(repair => repair.id.number)).max() else 0
+  var taken = List<Int>(), cleared = model.earlier().map(repair => repair.id.number)
+  for index, cluster in clusters {
+    repair = assessment.repairs[index]
+    continued = model.continued(cluster)
+    numbers = continued.map(other => other.id.number).sorted()
+    expect repair.history.continues.map(id => id.number) == numbers
+    expect repair.history.first_seen
+      == (continued.map(other => other.history.first_seen) + [assessment.date]).min()
+    expect (repair.history.status == :carried) == cluster.flaws.any(flaw => flaw.is_carried)
+    expect (repair.history.status == :new) == continued.is_empty()
+
+    number = numbers.first_where(other => not taken.has(other)) else (highest + 1)
+    expect repair.id.number == number
+    taken.push(number)
+    highest = max(highest, number)
+    cleared.retain(other => not numbers.has(other))
+  }
+
+  expect assessment.next_id.number == highest + 1
+  expect assessment.cleared.map(defect => defect.id.number) == cleared
+}
+
 test "zones, and the defects that lift them, agree with the model" (seed: u32) {
-  (assessment, model) = drawn(seed)
+  (assessment, model) = drawn(seed, each(1, 3))
   clusters = model.clusters()
   zones = model.merged(model.sections(clusters)).filter(run => run.speed < model.line.speed)
   expect assessment.zones.map(zone => Section { track: zone.stretch, speed: zone.speed }) == zones
@@ -415,7 +491,7 @@ test "zones, and the defects that lift them, agree with the model" (seed: u32) {
 }
 
 test "unmeasured track agrees with the model" (seed: u32) {
-  (assessment, model) = drawn(seed)
+  (assessment, model) = drawn(seed, each(1, 3))
   for fault in Fault.all {
     entries = assessment.unmeasured.filter(entry => entry.faults.has(fault))
     expect entries.map(entry => entry.stretch) == model.gaps(fault)
@@ -432,7 +508,7 @@ test "unmeasured track agrees with the model" (seed: u32) {
 test "clearances and passed track agree with the model, on both sides of every boundary" (
   seed: u32,
 ) {
-  (assessment, model) = drawn(seed)
+  (assessment, model) = drawn(seed, each(1, 3))
   line = model.line
   clusters = model.clusters()
   sections = model.sections(clusters)
@@ -461,7 +537,7 @@ test "clearances and passed track agree with the model, on both sides of every b
 
 // The library takes twist only from readings, but a tram's wheels can be anywhere.
 test "no tram is too fast for a twist, wherever its two ends are" (seed: u32) {
-  (assessment, model) = drawn(seed)
+  (assessment, model) = drawn(seed, each(1, 3))
   cants = model.values(:cant)
   for index, length in model.standard.twist_lengths {
     for start in model.line.from.units..model.line.to.units by 173 {

@@ -10,15 +10,25 @@ import ./units { Allowance, Length, Measurement, Metres, Millimetres }
 // make rounding matter.
 type Dice { rng: Rng, distance_step: Metres, size_step: Millimetres }
 
-pub fn random_survey(seed: u32) -> (Survey, Standard) {
+pub fn random_survey(seed: u32) -> (Survey, Standard) { random_surveys(seed, 1)[0] }
+
+// Returns surveys of one line, in order of date. The standard may be revised between them.
+pub fn random_surveys(seed: u32, count: Int) -> List<(Survey, Standard)> {
   var rng = random.new(seed)
   distance_step = Metres.units([1000, 250, 1][rng.below(3)])
   size_step = Millimetres.units([100, 100, 1][rng.below(3)])
   var dice = Dice { rng, distance_step, size_step }
-  standard = dice.standard()
+  var standard = dice.standard(), date = survey_date()
   line = dice.line(standard)
-  readings = dice.readings(line, standard)
-  (Survey(line, survey_date(), readings), standard)
+  var surveys = List<(Survey, Standard)>()
+  for _ in 0..count {
+    surveys.push((Survey(line, date, dice.readings(line, standard)), standard))
+    wait = if dice.one_in(4) { 0 } else { dice.number(1, 200) }
+    date = date.plus_days(wait) else panic("the calendar is long enough")
+    if dice.one_in(3) { standard = dice.revised(standard) }
+  }
+
+  surveys
 }
 
 fn Dice.number(edit self, low: Int, high: Int) -> Int { low + @rng.below(high - low + 1) }
@@ -78,6 +88,26 @@ fn Dice.standard(edit self) -> Standard {
       sign_interval: @distance(1, 6),
       shortest: @distance(0, 20),
     },
+  }
+}
+
+// The twist lengths change places, but keep their tolerances, so that every defect can be carried.
+fn Dice.revised(edit self, standard: Standard) -> Standard {
+  tolerances = Limits { ..standard.tolerances, twist: standard.tolerances.twist.reversed() }
+  var limits = tolerances
+  bands = standard.bands.map(band => {
+    limits = @looser(limits)
+    Band { ..band, limits }
+  })
+
+  other = @standard()
+  Standard {
+    ..standard,
+    twist_lengths: standard.twist_lengths.reversed(),
+    tolerances,
+    bands,
+    repair_days: other.repair_days,
+    zones: other.zones,
   }
 }
 
