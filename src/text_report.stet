@@ -75,9 +75,13 @@ fn repair_row(repair: Repair, assessment: Assessment) -> List<Text> {
     speed_text(defect.grade.speed),
     repair.urgency.name,
     "{repair.deadline}{mark}",
+    id_list(assessment.ids_of(repair.coincides_with)),
   ]
-  if assessment.previous_date is not none { row += history_cells(repair.history) }
-  row + [id_list(assessment.ids_of(repair.coincides_with))]
+  if assessment.previous_date is none { return row }
+
+  // The last cell may be blank, so it stays last.
+  last = row.split_off(row.size - 1)
+  row + history_cells(repair.history) + last
 }
 
 fn history_cells(history: History) -> List<Text> {
