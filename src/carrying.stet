@@ -22,17 +22,34 @@ pub fn carried_defects(
   }
 
   var carried = List<EarlierDefect>()
-  for fault in Fault.all {
-    // Finding the gaps takes a pass over all the readings.
-    if not earlier.any(known => known.fault == fault) { continue }
+  for index, fault in Fault.all {
+    invariant every known: EarlierDefect {
+      carried.has(known)
+        == (Int(known.fault) < index and earlier.has(known) and is_carried(known, survey, standard))
+    }
 
-    gaps = gaps_for(survey, standard, fault)
-    carried.append(
-      earlier.filter(known => known.fault == fault and known.stretch.overlaps_any(gaps))
-    )
+    carried.append(carried_of(earlier, survey, standard, fault))
   }
 
   carried
+}
+
+fn carried_of(
+  earlier: [EarlierDefect],
+  survey: Survey,
+  standard: Standard,
+  fault: Fault,
+) -> List<EarlierDefect> {
+  claim every known: EarlierDefect {
+    result.has(known)
+      == (known.fault == fault and earlier.has(known) and is_carried(known, survey, standard))
+  }
+
+  // Finding the gaps takes a pass over all the readings.
+  if not earlier.any(known => known.fault == fault) { return [] }
+
+  gaps = gaps_for(survey, standard, fault)
+  earlier.filter(known => known.fault == fault and known.stretch.overlaps_any(gaps))
 }
 
 // Says that this check is the one that grades the defect's worst value.
@@ -71,7 +88,12 @@ pub fn as_findings(carried: [EarlierDefect], standard: Standard) -> List<Finding
   }
 
   var found = List<Finding>()
-  for known in carried {
+  for index, known in carried {
+    invariant every done in carried[..index] { can_grade(done, standard) }
+    invariant every finding: Finding {
+      found.has(finding) == any done in carried[..index] { stands_for(finding, done, standard) }
+    }
+
     graded = regraded(known, standard)
     if graded.is_empty() { fail why_ungraded(known, standard) }
     found.append(graded)
@@ -81,6 +103,9 @@ pub fn as_findings(carried: [EarlierDefect], standard: Standard) -> List<Finding
 }
 
 fn regraded(known: EarlierDefect, standard: Standard) -> List<Finding> {
+  claim every finding: Finding { result.has(finding) == stands_for(finding, known, standard) }
+  claim result.is_empty() == not can_grade(known, standard)
+
   checks_for(known, standard).filter_map(check => Finding {
     check,
     at: known.worst_at,
@@ -92,6 +117,8 @@ fn regraded(known: EarlierDefect, standard: Standard) -> List<Finding> {
 
 // A standard may list a twist length more than once, and then each of its limits applies.
 fn checks_for(known: EarlierDefect, standard: Standard) -> List<Check> {
+  claim every check: Check { result.has(check) == is_check_for(known, standard, check) }
+
   match known.fault {
     :gauge => [:gauge]
     :cant => [:cant]
@@ -100,6 +127,11 @@ fn checks_for(known: EarlierDefect, standard: Standard) -> List<Check> {
     :twist => {
       var checks = List<Check>()
       for index, length in standard.twist_lengths {
+        invariant every check: Check {
+          checks.has(check)
+            == (check is :twist(done) and done < index and is_check_for(known, standard, check))
+        }
+
         if known.twist_length == length { checks.push(:twist(index)) }
       }
 

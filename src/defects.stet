@@ -91,8 +91,17 @@ pub spec fn are_distinct(defects: [Defect]) -> Bool {
   }
 }
 
+spec fn are_graded_by(found: [Finding], standard: Standard) -> Bool {
+  every finding in found {
+    standard.has_check(finding.check)
+      and standard.grade(finding.check, finding.deviation) == finding.grade
+  }
+}
+
 // Each carried finding counts as one more bad reading.
 pub fn find_defects(survey: Survey, standard: Standard, carried: [Finding]) -> List<Defect> {
+  proved require are_graded_by(carried, standard)
+
   claim is_in_order(result)
   claim are_defects_of(result, survey, standard, carried)
 
@@ -127,6 +136,8 @@ fn defects_of(
   carried: [Finding],
   fault: Fault,
 ) -> List<Defect> {
+  proved require are_graded_by(carried, standard)
+
   claim every seen: Observation {
     if seen.check.fault() == fault and is_bad(survey, standard, seen) {
       is_answered(result, survey, standard, seen)

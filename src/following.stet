@@ -78,15 +78,36 @@ pub fn follow(
 
   continued = match_up(defects, earlier)
   included = match_up(defects, carried)
-  List.filled_by(defects.size, index => {
-    history = history_from(continued[index], surveyed)
-    if included[index].is_empty() { history } else { History { ..history, status: :carried } }
-  })
+  var histories = List<History>()
+  for index in 0..defects.size {
+    invariant histories.size == index and every i in 0..index {
+      is_history_of(histories[i], defects[i], earlier, surveyed)
+        and histories[i].status == status_of(defects[i], earlier, carried)
+    }
+
+    history = history_from(continued[index], not included[index].is_empty(), surveyed)
+    prove is_history_of(history, defects[index], earlier, surveyed)
+    histories.push(history)
+  }
+
+  histories
 }
 
-fn history_from(continued: [EarlierDefect], surveyed: time.Date) -> History {
+fn history_from(continued: [EarlierDefect], is_carried: Bool, surveyed: time.Date) -> History {
+  claim every id: DefectId {
+    result.continues.has(id) == any known in continued { known.id == id }
+  }
+
+  claim continued.is_empty() or any known in continued { result.earlier_deadline == known.deadline }
+  claim continued.is_empty() or any known in continued { result.first_seen == known.first_seen }
+  claim every known in continued {
+    result.first_seen <= known.first_seen
+      and result.earlier_deadline is some(deadline)
+      and deadline <= known.deadline
+  }
+
   History {
-    status: if continued.is_empty() { :new } else { :repeat },
+    status: if is_carried { :carried } else if continued.is_empty() { :new } else { :repeat },
     first_seen: continued.map(known => known.first_seen).min() else surveyed,
     continues: continued.map(known => known.id).sorted(),
     earlier_deadline: continued.map(known => known.deadline).min(),
@@ -105,21 +126,63 @@ fn match_up(defects: [Defect], earlier: [EarlierDefect]) -> List<List<EarlierDef
   }
 
   var matches = List.filled(defects.size, List<EarlierDefect>())
-  for fault in Fault.all {
+  for done, fault in Fault.all {
+    invariant has_matches_before(matches, defects, earlier, done, [])
+
     // Defects of one fault never overlap, so they can be searched by halves.
     indexes = indexes_with(defects, fault)
     stretches = indexes.map(index => defects[index].stretch)
-    for known in earlier {
+    for next, known in earlier {
+      invariant has_matches_before(matches, defects, earlier, done, earlier[..next])
+
       if known.fault != fault { continue }
       (first, end) = known.stretch.find_overlaps(stretches)
-      for found in first..end { matches[indexes[found]].push(known) }
+      spec before = matches
+      for found in first..end {
+        invariant matches.size == defects.size and every i in 0..defects.size {
+          every other: EarlierDefect {
+            matches[i].has(other)
+              == (before[i].has(other)
+                or (other == known and any k in first..found { indexes[k] == i }))
+          }
+        }
+
+        matches[indexes[found]].push(known)
+      }
     }
   }
 
   matches
 }
 
+// Says that `matches` has just those of the faults before this one, and this fault's that are done.
+spec fn has_matches_before(
+  matches: [List<EarlierDefect>],
+  defects: [Defect],
+  earlier: [EarlierDefect],
+  fault_index: Int,
+  done: [EarlierDefect],
+) -> Bool {
+  matches.size == defects.size and every i, defect in defects {
+    every known: EarlierDefect {
+      matches[i].has(known)
+        == (earlier.has(known)
+          and continues(defect, known)
+          and (Int(known.fault) < fault_index
+            or (Int(known.fault) == fault_index and done.has(known))))
+    }
+  }
+}
+
 fn indexes_with(defects: [Defect], fault: Fault) -> List<Size> {
+  claim every index: Size {
+    result.has(index) == (index < defects.size and defects[index].fault == fault)
+  }
+
+  claim every later in 0..result.size {
+    every earlier in 0..later { result[earlier] < result[later] }
+  }
+
   var indexes = List<Size>()
   for index, defect in defects {
     if defect.fault == fault { indexes.push(index) }

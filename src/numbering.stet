@@ -39,7 +39,12 @@ pub fn assign_ids(histories: [History], unused: DefectId) -> Numbering {
   }
 
   var ids = List<DefectId>(), next_id = unused, inherited = Set<DefectId>()
-  for history in histories {
+  for index, history in histories {
+    invariant ids.size == index and next_id.number == next_number(ids, unused)
+    invariant are_unique(ids) and every id in ids { id < next_id }
+    invariant every id: DefectId { inherited.has(id) == (ids.has(id) and id < unused) }
+    invariant every i, id in ids { is_id_for(id, histories[i], ids[..i], unused) }
+
     if history.continues.filter(id => not inherited.has(id)).min() is some(lowest) {
       inherited.add(lowest)
       ids.push(lowest)

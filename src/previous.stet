@@ -42,7 +42,9 @@ pub fn check_ids(ids: [DefectId], next_id: DefectId) {
   claim succeeds == (are_unique(ids) and every id in ids { id < next_id })
 
   var seen = Set<DefectId>()
-  for id in ids {
+  for index, id in ids {
+    invariant every other: DefectId { seen.has(other) == ids[..index].has(other) }
+
     if seen.has(id) { fail IdError.repeated(id) }
     if id >= next_id { fail IdError.not_below_next(id, next_id) }
     seen.add(id)

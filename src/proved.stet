@@ -2,10 +2,14 @@
 // or an engineer is told.
 import time
 import ./assessment { Clearance, assess }
+import ./carrying { as_findings, can_grade, carried_defects, is_carried, is_check_for }
 import ./coverage { is_between_values, is_listed, is_measured, is_unmeasured }
-import ./defects { Defect }
+import ./defects { Defect, is_included }
 import ./evidence { Observation, affects, has_value_between, is_bad, is_faulty, shows }
-import ./previous { PreviousReport }
+import ./findings { Finding }
+import ./following { continues }
+import ./previous { EarlierDefect, PreviousReport, earlier_defects }
+import ./repairs { is_repair_for }
 import ./standard { Check, Fault, Standard }
 import ./stretch { is_covered }
 import ./survey { Reading, Survey }
@@ -217,6 +221,24 @@ pub proof fn no_repair_is_late(
         and time.days_between(survey.date, repair.deadline) <= days
     }
   }
+
+  if assess(survey, standard, previous) returns assessment {
+    prove every other: Fault {
+      if is_faulty(survey, standard, other, at) {
+        any defect in assessment.defects() { defect.fault == other and defect.stretch.covers(at) }
+      }
+    }
+
+    prove every repair in assessment.repairs {
+      is_repair_for(repair, repair.defect, assessment.defects())
+        and time.days_between(survey.date, repair.deadline)
+          <= standard.repair_days.allowed(repair.urgency)
+    }
+
+    prove if is_bad(survey, standard, seen) {
+      any repair in assessment.repairs { repair.defect.answers(survey, standard, seen) }
+    }
+  }
 }
 
 // A line that's measured throughout, and has no bad reading, is always passed.
@@ -229,6 +251,7 @@ pub proof fn sound_track_is_passed(survey: Survey, standard: Standard, previous:
   claim if assess(survey, standard, previous) returns assessment { assessment.is_passed() }
 
   if assess(survey, standard, previous) returns assessment {
+    prove carried_defects(earlier_defects(previous), survey, standard).is_empty()
     prove assessment.defects().is_empty()
     prove assessment.zones.is_empty()
   }
@@ -255,4 +278,148 @@ pub proof fn measured_means_measured(
       if entry.stretch.covers(at) { is_listed(assessment.unmeasured, entry.faults[0], at) }
     }
   }
+}
+
+// Surveying again never loses a known defect or puts off its repair. Wherever its track isn't both
+// measured and free of that fault, a listed defect continues it, and is due no later.
+pub proof fn known_defect_is_never_lost(
+  survey: Survey,
+  standard: Standard,
+  previous: PreviousReport,
+  known: EarlierDefect,
+  at: Metres,
+) {
+  require previous.defects.has(known), known.stretch.from <= at < known.stretch.to
+  require not is_measured(survey, standard, known.fault, at)
+    or is_faulty(survey, standard, known.fault, at)
+
+  claim if assess(survey, standard, previous) returns assessment {
+    not assessment.cleared.has(known) and any repair in assessment.repairs {
+      repair.defect.fault == known.fault
+        and repair.defect.stretch.covers(at)
+        and repair.history.continues.has(known.id)
+        and repair.history.first_seen <= known.first_seen
+        and repair.deadline <= known.deadline
+    }
+  }
+
+  if assess(survey, standard, previous) returns assessment {
+    if not is_measured(survey, standard, known.fault, at) {
+      prove is_carried(known, survey, standard)
+      prove can_grade(known, standard)
+      carried_defect_is_kept(survey, standard, previous, known)
+    }
+
+    prove any repair in assessment.repairs {
+      repair.defect.fault == known.fault and repair.defect.stretch.covers(at)
+    }
+
+    prove every repair in assessment.repairs {
+      if continues(repair.defect, known) {
+        repair.history.continues.has(known.id)
+          and repair.history.first_seen <= known.first_seen
+          and repair.deadline <= known.deadline
+      }
+    }
+  }
+}
+
+// A sensor that drops out anywhere on a known defect never lets trams over any part of it faster
+// than today's tables allow its old worst value.
+pub proof fn never_too_fast_on_a_carried_defect(
+  survey: Survey,
+  standard: Standard,
+  previous: PreviousReport,
+  known: EarlierDefect,
+  check: Check,
+  unseen: Metres,
+  position: Position,
+) {
+  require previous.defects.has(known), known.stretch.from <= unseen < known.stretch.to
+  require not is_measured(survey, standard, known.fault, unseen)
+  require known.stretch.from <= survey.line.track_at(position) < known.stretch.to
+  require check.fault() == known.fault
+  require if check is :twist(index) {
+    standard.twist_lengths.get(index) is some(length) and known.twist_length == length
+  }
+
+  claim if assess(survey, standard, previous) returns assessment {
+    is_safe(assessment.clearance_at(position), standard, check, known.worst)
+  }
+
+  if assess(survey, standard, previous) returns _ {
+    prove is_carried(known, survey, standard)
+    prove is_check_for(known, standard, check)
+    carried_defect_is_kept(survey, standard, previous, known)
+  }
+}
+
+proof fn carried_defect_is_kept(
+  survey: Survey,
+  standard: Standard,
+  previous: PreviousReport,
+  known: EarlierDefect,
+) {
+  require previous.defects.has(known), is_carried(known, survey, standard)
+
+  claim if assess(survey, standard, previous) returns assessment {
+    every check: Check {
+      if is_check_for(known, standard, check)
+          and standard.grade(check, known.worst) is some(grade) {
+        any repair in assessment.repairs {
+          repair.defect.fault == known.fault
+            and repair.defect.stretch.contains(known.stretch)
+            and repair.defect.grade.is_as_strict_as(grade)
+        }
+      }
+    }
+  }
+
+  carried = carried_defects(earlier_defects(previous), survey, standard)
+  if assess(survey, standard, previous) returns assessment
+      and as_findings(carried, standard) returns found {
+    prove carried.has(known)
+    prove every check: Check {
+      if is_check_for(known, standard, check)
+          and standard.grade(check, known.worst) is some(grade) {
+        finding = Finding {
+          check,
+          at: known.worst_at,
+          deviation: known.worst,
+          grade,
+          stretch: known.stretch,
+        }
+
+        found.has(finding) and is_included(assessment.defects(), finding)
+      }
+    }
+  }
+}
+
+// An id that a work order may already quote never moves to another fault or to other track.
+pub proof fn no_id_is_reused(survey: Survey, standard: Standard, previous: PreviousReport) {
+  claim if assess(survey, standard, previous) returns assessment {
+    assessment.next_id >= previous.next_id and every repair in assessment.repairs {
+      repair.id >= previous.next_id or any known in previous.defects {
+        known.id == repair.id
+          and known.fault == repair.defect.fault
+          and known.stretch.overlaps(repair.defect.stretch)
+      }
+    }
+  }
+}
+
+// With no previous report, nothing is carried, and every repair gets the table's full time.
+pub proof fn a_first_survey_starts_afresh(survey: Survey, standard: Standard) {
+  claim if assess(survey, standard, none) returns assessment {
+    every repair in assessment.repairs {
+      repair.defect.is_real(survey, standard, [])
+        and time.days_between(survey.date, repair.deadline)
+          == standard.repair_days.allowed(repair.urgency)
+    }
+  }
+
+  carried = carried_defects(earlier_defects(none), survey, standard)
+  prove carried.is_empty()
+  prove as_findings(carried, standard) returns found and found.is_empty()
 }

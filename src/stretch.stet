@@ -55,6 +55,11 @@ pub fn Stretch.overlaps_any(self, others: [Stretch]) -> Bool {
   claim result == any at: Metres { @covers(at) and is_covered(others, at) }
 
   (first, end) = @find_overlaps(others)
+  prove if first < end {
+    at = max(@from, others[first].from)
+    @covers(at) and is_covered(others, at)
+  }
+
   first < end
 }
 
