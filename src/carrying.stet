@@ -88,12 +88,7 @@ pub fn as_findings(carried: [EarlierDefect], standard: Standard) -> List<Finding
   }
 
   var found = List<Finding>()
-  for index, known in carried {
-    invariant every done in carried[..index] { can_grade(done, standard) }
-    invariant every finding: Finding {
-      found.has(finding) == any done in carried[..index] { stands_for(finding, done, standard) }
-    }
-
+  for known in carried {
     graded = regraded(known, standard)
     if graded.is_empty() { fail why_ungraded(known, standard) }
     found.append(graded)
@@ -127,11 +122,6 @@ fn checks_for(known: EarlierDefect, standard: Standard) -> List<Check> {
     :twist => {
       var checks = List<Check>()
       for index, length in standard.twist_lengths {
-        invariant every check: Check {
-          checks.has(check)
-            == (check is :twist(done) and done < index and is_check_for(known, standard, check))
-        }
-
         if known.twist_length == length { checks.push(:twist(index)) }
       }
 

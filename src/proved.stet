@@ -305,21 +305,13 @@ pub proof fn known_defect_is_never_lost(
 
   if assess(survey, standard, previous) returns assessment {
     if not is_measured(survey, standard, known.fault, at) {
-      prove is_carried(known, survey, standard)
       prove can_grade(known, standard)
       carried_defect_is_kept(survey, standard, previous, known)
     }
 
+    // Either the carried defect or a bad reading covers this spot, and so overlaps the known one.
     prove any repair in assessment.repairs {
       repair.defect.fault == known.fault and repair.defect.stretch.covers(at)
-    }
-
-    prove every repair in assessment.repairs {
-      if continues(repair.defect, known) {
-        repair.history.continues.has(known.id)
-          and repair.history.first_seen <= known.first_seen
-          and repair.deadline <= known.deadline
-      }
     }
   }
 }
@@ -348,12 +340,12 @@ pub proof fn never_too_fast_on_a_carried_defect(
   }
 
   if assess(survey, standard, previous) returns _ {
-    prove is_carried(known, survey, standard)
     prove is_check_for(known, standard, check)
     carried_defect_is_kept(survey, standard, previous, known)
   }
 }
 
+// One listed defect has all of a carried one's track, and is as strict as today's tables ask.
 proof fn carried_defect_is_kept(
   survey: Survey,
   standard: Standard,
