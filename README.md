@@ -2,7 +2,7 @@
 
 A library, and a small command, that turn measurements along a tram line into distinct defects with
 repair deadlines, speed restriction zones, the defects to fix to lift each zone, and a list of the
-track that wasn't measured.
+track that wasn't measured. It can follow each defect from one survey to the next.
 
 ## Running it
 
@@ -33,6 +33,63 @@ track that wasn't measured.
 `--json` writes the same for other programs, along with the stretches that passed. The exit code is
 0 if the whole line is passed, 1 if it isn't, 2 for bad input, and 3 if the report couldn't be
 written. The example's limits are made up, and aren't any operator's.
+
+## From one survey to the next
+`--previous FILE` takes the last survey's JSON report, whether or not that was made with this option.
+Here the second survey checks some repairs, and measures only the track from 180 to 260 m.
+
+    tmp/main example/readings.csv --line example/line.json --standard example/standard.json --date 2027-01-05 --json > tmp/first.json
+    tmp/main example/next_readings.csv --line example/line.json --standard example/standard.json --date 2027-01-20 --previous tmp/first.json
+
+    Survey of 2027-01-20, 0 to 400 m at 50 km/h: NOT PASSED
+    46 of 400 m passed
+    1 repair overdue
+    Follows the survey of 2027-01-05
+
+    Defects
+    id  fault  where (m)   worst          allows   urgency   repair by           status   first seen  continues  coincides with
+    D1  top    58 to 64    -13 mm at 62   50 km/h  routine   2027-04-05          carried  2027-01-05  D1
+    D2  gauge  186 to 196  +18 mm at 192  30 km/h  priority  2027-01-12 OVERDUE  repeat   2027-01-05  D2
+    D6  top    250 to 254  +12 mm at 252  50 km/h  routine   2027-04-20          new      2027-01-20  none
+
+    Cleared defects
+    id  fault      where (m)
+    D3  alignment  190 to 196
+    D4  twist      228 to 240
+    D5  cant       230 to 234
+
+    Restriction zones
+    where (m)   speed    fix to lift
+    175 to 210  30 km/h  D2
+
+    Unmeasured track
+    where (m)   not checked for
+    0 to 180    gauge, cant, top, alignment, twist
+    260 to 400  gauge, cant, top, alignment, twist
+
+- **Carried.** An earlier defect is carried if any of its track is now unmeasured for its fault. It
+  counts as one more bad reading, with all its old track and its old worst value, which today's
+  standard grades. A defect that includes one has the status `carried`.
+- **Repeat or new.** A defect continues every earlier defect of its fault that it overlaps, and is
+  new if there are none. It has the earliest of their first-seen dates, and the earliest of their
+  deadlines and its own. It's overdue from the day after that.
+- **Cleared.** An earlier defect that nothing continues is listed once as cleared, and doesn't stop
+  track being passed.
+- **Ids.** In order along the line, each defect takes the lowest id that it continues and that isn't
+  yet taken, or else the next number that the chain of reports has never used.
+
+In the JSON, each defect gains `status`, `first_seen`, `is_overdue` and `continues`, and the report
+gains `next_id` and `cleared`. Write it to a new file, since the shell empties a file before the
+command can read it.
+
+A previous report is bad input if:
+
+- it isn't such a report, repeats an id, has a defect that doesn't start before it ends, or has a
+  `next_id` that isn't above all its ids, including those that are cleared or continued
+- it's dated after this survey
+- one of its defects isn't wholly on today's line. To measure only a part, keep the whole line and
+  give fewer readings
+- a carried defect is within today's tolerances, or today's standard lacks its twist length
 
 ## The inputs
 [example/](example) has one of each. Metres may have three decimal places, and millimetres two. Left
@@ -88,6 +145,9 @@ On a 25 m curve with a 10 m chord, the two differ by about 15 mm of versine. A c
   fixed it.
 - **A survey's ends.** Zones stop there, and so do their margins. Where a line is surveyed in parts,
   the parts should overlap.
+- **The same marks.** Defects are followed by position alone, so both surveys must measure positions
+  from the same marks. A report doesn't name its line, so another line's may be accepted.
+- **Permanent gaps.** A defect that reaches into a permanent gap stays until that's measured by hand.
 
 ## Using the library
 Add this folder to your project with `stet add DIR tram/trambands`. [trambands.stet](trambands.stet)
@@ -106,19 +166,31 @@ pub fn clearance_at_depot(line: Line, tables: Standard, csv: Str, date: time.Dat
 An `Assessment` has the lists `repairs`, `zones`, `unmeasured` and `passed`. `text_report` and
 `json_report` write it as the command does.
 
+To follow a JSON report, call `assess(survey, standard, read_report(text))`. Each repair has its `id`,
+its `history` and `is_overdue_on(date)`, and the assessment has `cleared` and `next_id`. `ids_of`
+turns the indexes that a zone or a repair lists into ids.
+
 ## What's proved
-These hold of whatever `assess` returns, for any survey and standard. src/evidence.stet defines a bad
-reading and the track that it affects, and src/proved.stet has the harm that's ruled out.
+These hold of whatever `assess` returns, for any survey, standard and previous report.
+src/evidence.stet defines a bad reading and the track that it affects, and src/proved.stet has the
+harm that's ruled out.
 
 - **Speeds.** No position that a reading affects is cleared for more than the tables allow its
   deviation. That includes twist from each reading, both ways, and the line's very end.
 - **Defects.** Every bad reading is in a defect of its fault that covers its track, and is at least as
-  strict and as urgent. A defect has only track that bad readings affect, and has the grade of its
-  worst reading, which is a real one. A grade has the highest speed whose limits are met, or closes
-  the track.
+  strict and as urgent. A defect has only track that bad readings or carried defects affect, and has
+  the grade of its worst reading, which is a real or carried one. A grade has the highest speed whose
+  limits are met, or closes the track.
 - **Repairs.** A defect goes up one urgency, as far as immediate, exactly when a different fault
-  overlaps it, and lists exactly those defects. Its deadline is the table's for that urgency, and is
-  never later than any of its bad readings allows.
+  overlaps it, and lists exactly those defects. Its deadline is the table's for that urgency, or the
+  earliest of those that it continues if that's sooner, and is never later than any of its bad
+  readings allows.
+- **Following.** Wherever an earlier defect's track is unmeasured for its fault, or still has it, a
+  listed defect covers that spot, continues it and is due no later. All of a carried defect's track is
+  held to the speed that today's tables allow its old worst value. Each defect's status and first-seen
+  date, which defects it continues, and which are cleared, are exactly as given above.
+- **Ids.** They follow the rule above, and no two defects share one. An id that's below the previous
+  report's next only goes to a defect that continues it.
 - **Zones.** They never overlap, and merging never raises a speed. A defect's speed holds for its
   margin too, as far as the line goes. Each zone has the speed of a defect that it lists, and is at
   least `shortest_m` long, or is the whole line. Track that needs one speed for that long, counting
@@ -131,11 +203,13 @@ reading and the track that it affects, and src/proved.stet has the harm that's r
   shortest twist length without a value for cant is unmeasured for twist.
 - **Passing.** Track is passed exactly where it has no defect, zone or gap, so a sound line that's
   fully measured is passed. `Survey` and `assess` refuse only a reading that's off the line or
-  repeated, a line that's too fast for the tables, or a date too near the calendar's end.
+  repeated, a line that's too fast for the tables, a date too near the calendar's end, a previous
+  report for one of the last three reasons above, or one whose next id is above 2^62.
 
 ## Where the proofs stop
 - They take the design as given. The gauge, cant and versine that a curve should have are only tested.
 - They end at the `Assessment`. Reading the files, the reports and the exit code are only tested.
+  So each step of a chain is proved, but handing its defects on through the JSON is only tested.
 - They're about calls that return, and don't rule out a panic.
 - They share a few short definitions with the code, such as when two stretches overlap, the order of
   the urgencies, and the zone that a lone defect asks for. That zone is proved to cover its margin,
@@ -149,12 +223,17 @@ reading and the track that it affects, and src/proved.stet has the harm that's r
 - That a good reading keeps two defects apart, and which reading in a defect's worst band is named.
 - That a twist with neither end on a reading is held to its speed too.
 - The order of the unmeasured list, and that faults with the same gap share an entry.
+- Which repairs are overdue, the order of `continues` and `cleared`, and refusing a damaged report.
 - That `clearance_at` is quick enough to ask all along a line with many zones, defects and gaps.
 
 Whole assessments are compared with a slow model, on random curves, rails, spacings, standards and
 line speeds, and both reports of such surveys are read back. The model builds the rail's shape and
-lays a chord on it, and the versines agree to 0.01 mm. A script runs a million readings, which take
-about a second, or about 3 s and 850 MB if nearly all of them are bad.
+lays a chord on it, and the versines agree to 0.01 mm. It also follows chains of up to four surveys,
+with the standard revised between some of them.
+
+A script runs a chain of surveys with up to a million readings. That many take about a second, or
+about 3 s and 850 MB if nearly all of them are bad. Following two million separate defects takes about
+5 s and 2.5 GB.
 
 ## What's checked at run time
 The rules that a line and a standard have to meet, and the range of each number, are checked as
