@@ -1,9 +1,10 @@
 # Notes
 
 ## Open questions
-- **Should a carried defect keep more than its worst value?** It doesn't, since a report has no more.
-  If the standard changes, another of its readings may have become the worst, such as tight gauge
-  beside wide gauge, or twist over another length. That isn't seen until it's measured again.
+- **Should `weekends_off` move a weekend deadline that a previous report has already set?** It
+  doesn't, since that would put off a known defect's repair, against rule 9. So a date that was set
+  without the field, or while the repair was immediate, may stay on a Saturday or a Sunday, and the
+  repair is then overdue on the Monday.
 
 ## Rules that must always hold
 1. A tram is never allowed over a defect faster than the operator's table permits, and where defects
@@ -21,6 +22,10 @@
 10. No two defects in a report share an id, and an id that a chain of reports has used only ever goes
     to a defect that continues it.
 11. Without a previous report, the reports say nothing of following, and number the defects from D1.
+12. `weekends_off` changes nothing but deadlines, and which repairs are overdue. When it's `false` or
+    left out, no deadline moves.
+13. An immediate repair is never put off for a weekend, even if it's immediate only because faults
+    coincide.
 
 ## Other rules
 - A value that's exactly on a limit is within it.
@@ -67,6 +72,9 @@
   measures well. If it ties with a new reading in band, size and position, either is named.
 - If a standard lists a carried twist's length twice, the stricter grade counts, as for a reading.
 - A deadline that was brought forward stays there, even once the urgency has dropped again.
+- A deadline that was moved to a Monday is handed on as that Monday, even if `weekends_off` is then
+  turned off. The new survey's own deadline still counts if it's sooner.
+- A `weekends_off` of `null` is refused, like any other value but `true` or `false`.
 - When defects join, the ids that aren't taken are neither listed as cleared nor used again.
 - An id is D and a number from 1, with no sign or leading zero. A survey is refused if its `next_id`
   would be beyond 2^63 - 1.

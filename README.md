@@ -148,6 +148,9 @@ On a 25 m curve with a 10 m chord, the two differ by about 15 mm of versine. A c
 - **The same marks.** Defects are followed by position alone, so both surveys must measure positions
   from the same marks. A report doesn't name its line, so another line's may be accepted.
 - **Permanent gaps.** A defect that reaches into a permanent gap stays until that's measured by hand.
+- **A change of standard.** A carried defect keeps only its worst value. After the standard changes,
+  another of its readings may have become the worst, and that isn't seen until the track is measured
+  again.
 
 ## Using the library
 Add this folder to your project with `stet add DIR tram/trambands`. [trambands.stet](trambands.stet)
