@@ -132,6 +132,15 @@ On a 25 m curve with a 10 m chord, the two differ by about 15 mm of versine. A c
 | `bands` | From best to worst. The first whose limits a deviation is within gives its speed and urgency. Beyond the last, the track is closed and the repair is immediate |
 | `repair_days` | The days from the survey that each urgency allows |
 | `zones` | The margin around a defect, the interval at which signs go, and the shortest zone or gap between zones |
+| `weekends_off` | `true` or `false`, which is the default. If it's `true`, a deadline on a Saturday or a Sunday moves to the Monday after |
+
+With `weekends_off`, the days in `repair_days` are still calendar days, and a public holiday is an
+ordinary day. Only the date that they end on moves. Both reports give the moved date, and the repair
+is overdue from the day after it. A survey may be dated on any day. Two kinds of deadline never move:
+
+- an immediate repair's, even if it's immediate only because faults coincide
+- one that's taken over from a previous report, since a known defect's repair is never put off. So
+  after the field is turned on, known defects may still be due at a weekend
 
 [NOTES.md](NOTES.md) has the finer rules.
 

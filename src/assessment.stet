@@ -175,7 +175,7 @@ pub fn assess(survey: Survey, standard: Standard, previous: PreviousReport?) -> 
   histories = follow(defects, earlier, carried, survey.date)
   cleared = cleared_defects(earlier, histories)
   numbering = assign_ids(histories, first_unused_id(previous))
-  repairs = plan_repairs(defects, numbering.ids, histories, standard.repair_days, survey.date)
+  repairs = plan_repairs(defects, numbering.ids, histories, standard, survey.date)
   prove repairs.map(repair => repair.defect) == defects
   zones = plan_zones(line, defects, standard.zones)
   gaps = unmeasured(survey, standard)

@@ -42,6 +42,10 @@ pub fn sample_standard() -> Standard {
   }
 }
 
+pub fn with_weekends_off(standard: Standard) -> Standard {
+  Standard { ..standard, weekends_off: true }
+}
+
 // Returns why this JSON can't be read as a T.
 pub fn refusal<T: Json + Owned>(written: Str) -> Text {
   _ = json.decode_strict<T>(written) catch e { return "{e}" }

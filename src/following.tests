@@ -1,14 +1,20 @@
 import ./assessment { Assessment, assess }
 import ./fixtures {
   date, earlier_defect, id, perfect_readings, report_of, sample_standard, survey_date, survey_of,
+  with_weekends_off,
 }
+import ./standard { RepairDays, Standard }
 
 // Assesses 100 m whose gauge is a routine defect at these positions, and is blank at 90 m.
-fn assess_after(take earlier: List<EarlierDefect>, wide_at: [Int]) -> Assessment {
+fn assess_after(
+  take earlier: List<EarlierDefect>,
+  wide_at: [Int],
+  standard: Standard = sample_standard(),
+) -> Assessment {
   var readings = perfect_readings(100)
   for metre in wide_at { readings[metre].gauge = 1447 }
   readings[90].gauge = none
-  assess(survey_of(100, readings), sample_standard(), report_of(earlier))
+  assess(survey_of(100, readings), standard, report_of(earlier))
 }
 
 test "a defect continues those of its fault that it overlaps, and the rest are cleared in order" {
@@ -34,6 +40,27 @@ test "the earliest deadline and the earliest sighting may come from different de
 test "a defect keeps its own deadline if that's sooner" {
   relaxed = EarlierDefect { ..earlier_defect(1, 5, 10), deadline: date("9999-12-31") }
   expect assess_after([relaxed], [10]).repairs[0].deadline == date("2027-04-05")
+}
+
+test "an earlier deadline isn't put off for a weekend, though the defect's own is" {
+  // The defect's own days end on Saturday 01-09.
+  repair_days = RepairDays { routine: 4, priority: 4, urgent: 4, immediate: 0 }
+  standard = with_weekends_off(Standard { ..sample_standard(), repair_days })
+  (before, after) = each(
+    ("2027-01-02", "2027-01-02"),
+    ("2027-01-09", "2027-01-09"),
+    ("2027-01-10", "2027-01-10"),
+    ("2027-01-11", "2027-01-11"),
+    ("2027-01-12", "2027-01-11"),
+  )
+  earlier = [earlier_defect(1, 5, 10), earlier_defect(2, 85, 95)].map(known => EarlierDefect {
+    ..known,
+    deadline: date(before),
+  })
+
+  expect assess_after(earlier, [10], standard).repairs
+      .map(repair => (repair.history.status, repair.deadline))
+    == [(:repeat, date(after)), (:carried, date(after))]
 }
 
 test "a defect is carried if any part of it is, and each part of a split one is a repeat" {

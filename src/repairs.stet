@@ -3,7 +3,7 @@ import time
 import ./defects { Defect, is_ascending, is_in_order }
 import ./following { History }
 import ./ids { DefectId }
-import ./standard { RepairDays, Urgency }
+import ./standard { RepairDays, Standard, Urgency }
 
 pub data Repair {
   id: DefectId,
@@ -31,19 +31,22 @@ pub fn plan_repairs(
   defects: [Defect],
   ids: [DefectId],
   histories: [History],
-  days: RepairDays,
+  standard: Standard,
   surveyed: time.Date,
 ) -> List<Repair> {
   proved require is_in_order(defects)
   require ids.size == defects.size, histories.size == defects.size
 
-  claim if succeeds { are_repairs_for(result, defects, days, surveyed) }
+  claim if succeeds {
+    are_repairs_for(result, defects, standard.repair_days, surveyed)
+  }
+
   claim if succeeds {
     every i, repair in result { repair.id == ids[i] and repair.history == histories[i] }
   }
 
   claim if fails {
-    not defects.is_empty() and surveyed.plus_days(days.routine) is none
+    not defects.is_empty() and surveyed.plus_days(standard.repair_days.routine) is none
   }
 
   partners = coincidences(defects)
@@ -61,7 +64,9 @@ pub fn plan_repairs(
 
     prove coincides_with.is_empty() or coincide(defect, defects[coincides_with[0]])
     history = histories[index]
-    own_deadline = days.deadline(surveyed, urgency) else fail DeadlineTooLate {}
+    own_deadline = standard.deadline(surveyed, urgency) else fail DeadlineTooLate {}
+
+    // An earlier deadline stays even on a weekend, since a known defect's repair is never put off.
     deadline = min(own_deadline, history.earlier_deadline else own_deadline)
     repairs.push(Repair { id: ids[index], defect, coincides_with, urgency, deadline, history })
   }

@@ -1,6 +1,6 @@
 import ./fixtures { between, date, defect, id, sample_standard, survey_date }
 import ./following { History }
-import ./standard { Fault, Grade }
+import ./standard { Fault, Grade, RepairDays }
 import ./units { Position }
 
 fn graded(fault: Fault, from: Position, to: Position, urgency: Urgency) -> Defect {
@@ -16,7 +16,7 @@ fn repairs_for(defects: [Defect]) -> List<Repair> {
     defects.sorted_by(each_one => each_one.stretch.from),
     List.filled_by(defects.size, index => id(index + 1)),
     defects.map(_ => no_history()),
-    sample_standard().repair_days,
+    sample_standard(),
     survey_date(),
   )
 }
@@ -45,7 +45,7 @@ test "a deadline that no calendar holds is refused" {
     [graded(:top, 0, 5, :routine)],
     [id(1)],
     [no_history()],
-    days,
+    Standard { ..sample_standard(), repair_days: days },
     survey_date(),
   ) fails DeadlineTooLate {}
 }

@@ -54,6 +54,7 @@ pub data Standard {
   bands: List<Band>,   // From the best condition to the worst.
   repair_days: RepairDays,
   zones: ZoneRules,
+  weekends_off: Bool = false,  // Only an immediate repair is done on a Saturday or a Sunday.
 }
   where not twist_lengths.is_empty(), "needs at least one twist length",
     not bands.is_empty(), "needs at least one band",
@@ -217,7 +218,22 @@ pub fn RepairDays.allowed(self, urgency: Urgency) -> Days {
   }
 }
 
-// Returns none if the deadline is beyond the end of the calendar.
+// Returns the date that the days end on, or none if that's beyond the end of the calendar.
 pub fn RepairDays.deadline(self, surveyed: time.Date, urgency: Urgency) -> time.Date? {
   surveyed.plus_days(@allowed(urgency))
+}
+
+// Returns when a repair is due, allowing for weekends, or none if that's beyond the calendar's end.
+pub fn Standard.deadline(self, surveyed: time.Date, urgency: Urgency) -> time.Date? {
+  end = try @repair_days.deadline(surveyed, urgency)
+  if not @weekends_off or urgency == :immediate { return end }
+  weekday_on_or_after(end)
+}
+
+fn weekday_on_or_after(date: time.Date) -> time.Date? {
+  match date.weekday() {
+    6 => date.plus_days(2)  // Saturday
+    7 => date.plus_days(1)  // Sunday
+    else => date
+  }
 }

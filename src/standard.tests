@@ -1,4 +1,4 @@
-import ./fixtures { date, refusal, sample_standard }
+import ./fixtures { date, refusal, sample_standard, with_weekends_off }
 
 fn speed_for(check: Check, deviation: Millimetres) -> Speed? {
   sample_standard().grade(check, deviation)?.speed
@@ -39,4 +39,29 @@ test "a deadline counts calendar days from the survey" {
   expect days.deadline(date("2028-02-25"), :urgent) == date("2028-03-03")
   expect days.deadline(date("2027-01-05"), :immediate) == date("2027-01-05")
   expect days.deadline(date("9999-12-30"), :routine) is none
+}
+
+test "with weekends off, only a Saturday or a Sunday moves, and an immediate repair never does" {
+  // The first of these is a Monday.
+  (surveyed, due) = each((4, 11), (5, 12), (6, 13), (7, 14), (8, 15), (9, 18), (10, 18))
+  day = date("2027-01-{surveyed.zero_pad(2)}")
+  standard = with_weekends_off(sample_standard())
+  expect standard.deadline(day, :urgent) == date("2027-01-{due}")
+  expect standard.deadline(day, :immediate) == day
+  expect sample_standard().deadline(day, :urgent) == day.plus_days(7)
+}
+
+test "a repair that's given no days still waits for Monday, unless it's immediate" {
+  repair_days = RepairDays { routine: 0, priority: 0, urgent: 0, immediate: 0 }
+  standard = with_weekends_off(Standard { ..sample_standard(), repair_days })
+  (saturday, monday) = (date("2027-01-09"), date("2027-01-11"))
+  expect Urgency.all.map(urgency => standard.deadline(saturday, urgency))
+    == [monday, monday, monday, saturday]
+}
+
+test "the calendar's last weekend has a Monday after it" {
+  standard = with_weekends_off(sample_standard())
+  expect standard.deadline(date("9999-12-18"), :urgent) == date("9999-12-27")
+  expect standard.deadline(date("9999-12-24"), :urgent) == date("9999-12-31")
+  expect standard.deadline(date("9999-12-25"), :urgent) is none
 }
