@@ -78,3 +78,12 @@ test "another project can follow one survey with the next" {
   expect next.ids_of(next.zones[0].to_fix) == [first.repairs[1].id]
   expect text_report(next) == example_next_report
 }
+
+test "another project can give its gangs the weekends off" {
+  line = json.decode_strict<Line>(example_line)
+  weekends_off = each(false, true)
+  standard = Standard { ..json.decode_strict<Standard>(example_standard), weekends_off }
+  monday = time.Date.of(2027, 1, 4) else panic("that's a date")
+  assessment = assess(Survey(line, monday, read_csv(example_readings)), standard)
+  expect assessment.repairs[0].deadline == time.Date.of(2027, 4, if weekends_off { 5 } else { 4 })
+}
