@@ -3,8 +3,9 @@
 import time
 import ./assessment { Assessment, assess }
 import ./design { Curve, Line }
-import ./fixtures { between, survey_date }
+import ./fixtures { between, date, survey_date }
 import ./json_report { json_report, read_report }
+import ./previous { PreviousReport }
 import ./random_survey { random_surveys }
 import ./repairs { Repair }
 import ./standard { Check, Fault, Limits, Standard }
@@ -373,6 +374,17 @@ fn Model.gaps(self, fault: Fault) -> List<Stretch> {
   gaps
 }
 
+// Returns how many days a repair of this rank gets, by stepping on until a gang is at work.
+fn Model.days_allowed(self, surveyed: time.Date, rank: Int) -> Int {
+  given = @standard.repair_days
+  var days = [given.routine, given.priority, given.urgent, given.immediate][rank]
+  if rank == 3 or not @standard.weekends_off { return days }
+
+  a_saturday = date("2027-01-02")
+  while (time.days_between(a_saturday, surveyed) + days).floor_mod(7) < 2 { days += 1 }
+  days
+}
+
 fn indexes_where(clusters: [Cluster], is_wanted: fn(Cluster) -> Bool) -> List<Size> {
   var indexes = List<Size>()
   for index, cluster in clusters {
@@ -441,12 +453,30 @@ test "defects and repairs agree with the model" (seed: u32) {
       other => other.fault != cluster.fault and overlap(other.track, cluster.track),
     )
     rank = min(worst.rank + min(partners.size, 1), 3)
-    days = model.standard.repair_days
     expect repair.coincides_with == partners and Int(repair.urgency) == rank
     var allowed =
       model.continued(cluster).map(other => time.days_between(assessment.date, other.deadline))
-    allowed.push([days.routine, days.priority, days.urgent, days.immediate][rank])
+    allowed.push(model.days_allowed(assessment.date, rank))
     expect time.days_between(assessment.date, repair.deadline) == allowed.min()
+  }
+}
+
+// Returns what's left of a JSON report without these fields of its defects.
+fn without_fields(report: Str, names: [Str]) -> List<Text> {
+  report.split(',')
+    .filter(part => not names.any(name => part.starts_with("\"{name}\":")))
+    .map(part => Text(part))
+}
+
+test "weekends off change nothing but deadlines and what's overdue, all along a chain" (seed: u32) {
+  var plain: PreviousReport? = none, moved: PreviousReport? = none
+  for (survey, standard) in random_surveys(seed, 3) {
+    off = json_report(assess(survey, Standard { ..standard, weekends_off: false }, plain))
+    on = json_report(assess(survey, Standard { ..standard, weekends_off: true }, moved))
+    expect without_fields(on, ["deadline", "is_overdue"])
+      == without_fields(off, ["deadline", "is_overdue"])
+    plain = read_report(off)
+    moved = read_report(on)
   }
 }
 

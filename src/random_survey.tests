@@ -18,7 +18,8 @@ pub fn random_surveys(seed: u32, count: Int) -> List<(Survey, Standard)> {
   distance_step = Metres.units([1000, 250, 1][rng.below(3)])
   size_step = Millimetres.units([100, 100, 1][rng.below(3)])
   var dice = Dice { rng, distance_step, size_step }
-  var standard = dice.standard(), date = survey_date()
+  var standard = dice.standard()
+  var date = survey_date().plus_days(dice.number(0, 6)) else panic("the calendar is long enough")
   line = dice.line(standard)
   var surveys = List<(Survey, Standard)>()
   for _ in 0..count {
@@ -88,6 +89,7 @@ fn Dice.standard(edit self) -> Standard {
       sign_interval: @distance(1, 6),
       shortest: @distance(0, 20),
     },
+    weekends_off: @one_in(2),
   }
 }
 
@@ -108,6 +110,7 @@ fn Dice.revised(edit self, standard: Standard) -> Standard {
     bands,
     repair_days: other.repair_days,
     zones: other.zones,
+    weekends_off: other.weekends_off,
   }
 }
 
