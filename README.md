@@ -196,7 +196,11 @@ harm that's ruled out.
 - **Repairs.** A defect goes up one urgency, as far as immediate, exactly when a different fault
   overlaps it, and lists exactly those defects. Its deadline is the table's for that urgency, or the
   earliest of those that it continues if that's sooner, and is never later than any of its bad
-  readings allows.
+  readings allows, apart from the wait for Monday with `weekends_off`.
+- **Weekends.** With `weekends_off`, the table's date moves from a Saturday or a Sunday to the Monday
+  after, unless the repair is immediate. No other date moves, and without the field none does. With
+  it, a repair is due at a weekend only if it's immediate, or keeps a date from the previous report.
+  Going up an urgency never puts a repair off.
 - **Following.** Wherever an earlier defect's track is unmeasured for its fault, or still has it, a
   listed defect covers that spot, continues it and is due no later. All of a carried defect's track is
   held to the speed that today's tables allow its old worst value. Each defect's status and first-seen
@@ -236,6 +240,7 @@ harm that's ruled out.
 - That a twist with neither end on a reading is held to its speed too.
 - The order of the unmeasured list, and that faults with the same gap share an entry.
 - Which repairs are overdue, the order of `continues` and `cleared`, and refusing a damaged report.
+- That `weekends_off` changes nothing in a report but deadlines and which repairs are overdue.
 - That `clearance_at` is quick enough to ask all along a line with many zones, defects and gaps.
 
 Whole assessments are compared with a slow model, on random curves, rails, spacings, standards and

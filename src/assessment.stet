@@ -100,10 +100,10 @@ pub fn assess(survey: Survey, standard: Standard, previous: PreviousReport?) -> 
       and is_in_order(result.defects())
   }
 
-  // Coinciding faults name each other and become more urgent, and each deadline is the table's or a
-  // sooner one from before.
+  // Coinciding faults name each other and become more urgent, and each deadline is the standard's
+  // or a sooner one from before.
   claim if succeeds {
-    are_repairs_for(result.repairs, result.defects(), standard.repair_days, survey.date)
+    are_repairs_for(result.repairs, result.defects(), standard, survey.date)
   }
 
   // Each defect takes over from the earlier ones that it overlaps, and just the others are cleared.

@@ -10,7 +10,7 @@ import ./findings { Finding }
 import ./following { continues }
 import ./previous { EarlierDefect, PreviousReport, earlier_defects }
 import ./repairs { is_repair_for }
-import ./standard { Check, Fault, Standard }
+import ./standard { Check, Fault, Standard, Urgency }
 import ./stretch { is_covered }
 import ./survey { Reading, Survey }
 import ./units { Metres, Millimetres, Position }
@@ -197,8 +197,25 @@ pub proof fn unseen_twist_is_never_passed(
   prove is_unmeasured(survey, standard, :twist, position)
 }
 
-// A bad reading's repair is never due later than its band allows, or than the next urgency up
-// allows if a different fault affects the same track.
+// Says that a deadline is within the days that an urgency allows. With weekends off, it may be
+// later, but not for an immediate repair, and never so late that a working day is lost.
+pub spec fn is_in_time(
+  deadline: time.Date,
+  standard: Standard,
+  surveyed: time.Date,
+  urgency: Urgency,
+) -> Bool {
+  days_over = time.days_between(surveyed, deadline) - standard.repair_days.allowed(urgency)
+  days_over <= 0
+    or (standard.weekends_off and urgency != :immediate and match deadline.weekday() {
+      7 => days_over == 1
+      1 => days_over <= 2
+      else => false
+    })
+}
+
+// A bad reading's repair is always in time for its band, or for the next urgency up if a different
+// fault affects the same track.
 pub proof fn no_repair_is_late(
   survey: Survey,
   standard: Standard,
@@ -213,12 +230,11 @@ pub proof fn no_repair_is_late(
 
   claim if assess(survey, standard, previous) returns assessment
       and standard.grade(seen.check, seen.deviation) is some(grade) {
-    days =
-      standard.repair_days.allowed(if coincides { grade.urgency.raised() } else { grade.urgency })
+    urgency = if coincides { grade.urgency.raised() } else { grade.urgency }
     any repair in assessment.repairs {
       repair.defect.fault == fault
         and repair.defect.stretch.covers(at)
-        and time.days_between(survey.date, repair.deadline) <= days
+        and is_in_time(repair.deadline, standard, survey.date, urgency)
     }
   }
 
@@ -231,12 +247,31 @@ pub proof fn no_repair_is_late(
 
     prove every repair in assessment.repairs {
       is_repair_for(repair, repair.defect, assessment.defects())
-        and time.days_between(survey.date, repair.deadline)
-          <= standard.repair_days.allowed(repair.urgency)
+        and is_in_time(repair.deadline, standard, survey.date, repair.urgency)
     }
 
     prove if is_bad(survey, standard, seen) {
       any repair in assessment.repairs { repair.defect.answers(survey, standard, seen) }
+    }
+  }
+}
+
+// With weekends off, a gang is called out at a weekend only for an immediate repair, or to keep a
+// date that the previous report had already set for that defect.
+pub proof fn no_needless_weekend_work(
+  survey: Survey,
+  standard: Standard,
+  previous: PreviousReport?,
+) {
+  require standard.weekends_off
+
+  claim if assess(survey, standard, previous) returns assessment {
+    every repair in assessment.repairs {
+      repair.deadline.weekday() <= 5
+        or repair.urgency == :immediate
+        or any known in earlier_defects(previous) {
+          continues(repair.defect, known) and known.deadline == repair.deadline
+        }
     }
   }
 }
@@ -401,13 +436,13 @@ pub proof fn no_id_is_reused(survey: Survey, standard: Standard, previous: Previ
   }
 }
 
-// With no previous report, nothing is carried, and every repair gets the table's full time.
+// With no previous report, nothing is carried, and every repair gets the standard's full time.
 pub proof fn a_first_survey_starts_afresh(survey: Survey, standard: Standard) {
   claim if assess(survey, standard, none) returns assessment {
     every repair in assessment.repairs {
       repair.defect.is_real(survey, standard, [])
         and time.days_between(survey.date, repair.deadline)
-          == standard.repair_days.allowed(repair.urgency)
+          == standard.days_to_repair(survey.date, repair.urgency)
     }
   }
 

@@ -3,7 +3,7 @@ import time
 import ./defects { Defect, is_ascending, is_in_order }
 import ./following { History }
 import ./ids { DefectId }
-import ./standard { RepairDays, Standard, Urgency }
+import ./standard { Standard, Urgency }
 
 pub data Repair {
   id: DefectId,
@@ -37,9 +37,7 @@ pub fn plan_repairs(
   proved require is_in_order(defects)
   require ids.size == defects.size, histories.size == defects.size
 
-  claim if succeeds {
-    are_repairs_for(result, defects, standard.repair_days, surveyed)
-  }
+  claim if succeeds { are_repairs_for(result, defects, standard, surveyed) }
 
   claim if succeeds {
     every i, repair in result { repair.id == ids[i] and repair.history == histories[i] }
@@ -77,12 +75,12 @@ pub fn plan_repairs(
 pub spec fn are_repairs_for(
   repairs: [Repair],
   defects: [Defect],
-  days: RepairDays,
+  standard: Standard,
   surveyed: time.Date,
 ) -> Bool {
   repairs.size == defects.size
     and (every i in 0..defects.size { is_repair_for(repairs[i], defects[i], defects) })
-    and every repair in repairs { is_due_on_time(repair, days, surveyed) }
+    and every repair in repairs { is_due_on_time(repair, standard, surveyed) }
 }
 
 // A defect goes up by one step if it coincides with any other, unless it's already at the top. Its
@@ -98,15 +96,9 @@ pub spec fn is_repair_for(repair: Repair, defect: Defect, defects: [Defect]) -> 
     }
 }
 
-// The deadline is the table's, unless the defect already had one that's sooner.
-pub spec fn is_due_on_time(repair: Repair, days: RepairDays, surveyed: time.Date) -> Bool {
-  allowed = match repair.urgency {
-    :routine => days.routine
-    :priority => days.priority
-    :urgent => days.urgent
-    :immediate => days.immediate
-  }
-
+// The deadline is the standard's, unless the defect already had one that's sooner.
+pub spec fn is_due_on_time(repair: Repair, standard: Standard, surveyed: time.Date) -> Bool {
+  allowed = standard.days_to_repair(surveyed, repair.urgency)
   time.days_between(surveyed, repair.deadline) == match repair.history.earlier_deadline {
     none => allowed
     some(earlier) => min(allowed, time.days_between(surveyed, earlier))

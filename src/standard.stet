@@ -204,9 +204,12 @@ pub proof fn worse_is_never_better(
   }
 }
 
-// Raising an urgency never puts the repair off.
-pub proof fn raising_never_delays(days: RepairDays, urgency: Urgency) {
-  claim days.allowed(urgency.raised()) <= days.allowed(urgency)
+// Raising an urgency never puts the repair off, whichever of the two dates is moved for a weekend.
+pub proof fn raising_never_delays(standard: Standard, surveyed: time.Date, urgency: Urgency) {
+  claim standard.repair_days.allowed(urgency.raised()) <= standard.repair_days.allowed(urgency)
+  claim if standard.deadline(surveyed, urgency) is some(deadline) {
+    standard.deadline(surveyed, urgency.raised()) is some(raised) and raised <= deadline
+  }
 }
 
 pub fn RepairDays.allowed(self, urgency: Urgency) -> Days {
@@ -223,8 +226,28 @@ pub fn RepairDays.deadline(self, surveyed: time.Date, urgency: Urgency) -> time.
   surveyed.plus_days(@allowed(urgency))
 }
 
+// Counts the days from a survey to a deadline, including any wait for Monday.
+pub spec fn Standard.days_to_repair(self, surveyed: time.Date, urgency: Urgency) -> Int {
+  days = match urgency {
+    :routine => @repair_days.routine
+    :priority => @repair_days.priority
+    :urgent => @repair_days.urgent
+    :immediate => @repair_days.immediate
+  }
+
+  since_monday = (surveyed.weekday() - 1 + days) % 7
+  moves = @weekends_off and urgency != :immediate and since_monday >= 5
+  if moves { days + 7 - since_monday } else { days }
+}
+
 // Returns when a repair is due, allowing for weekends, or none if that's beyond the calendar's end.
 pub fn Standard.deadline(self, surveyed: time.Date, urgency: Urgency) -> time.Date? {
+  // The calendar ends on a Friday, so there's always a Monday to move to.
+  claim (result is none) == (surveyed.plus_days(@repair_days.allowed(urgency)) is none)
+  claim if result is some(deadline) {
+    time.days_between(surveyed, deadline) == @days_to_repair(surveyed, urgency)
+  }
+
   end = try @repair_days.deadline(surveyed, urgency)
   if not @weekends_off or urgency == :immediate { return end }
   weekday_on_or_after(end)
