@@ -183,53 +183,62 @@ its `history` and `is_overdue_on(date)`, and the assessment has `cleared` and `n
 turns the indexes that a zone or a repair lists into ids.
 
 ## What's proved
-These hold of whatever `assess` returns, for any survey, standard and previous report.
-src/evidence.stet defines a bad reading and the track that it affects, and src/proved.stet has the
-harm that's ruled out.
+These hold of whatever `assess` returns, for any survey, standard and previous report. A reading is
+*bad* if it's beyond the tolerances. It *affects* the track as far as the next value on each side, up
+to `max_spacing_m` away, and a twist affects its whole length too. src/evidence.stet defines those
+words, and src/proved.stet has the harm that's ruled out.
 
-- **Speeds.** No position that a reading affects is cleared for more than the tables allow its
-  deviation. That includes twist from each reading, both ways, and the line's very end.
+- **Speeds.** Track that a reading affects never gets a higher speed than the tables allow for that
+  reading. That includes twist from each reading, both ways, and the line's very end.
 - **Defects.** Every bad reading is in a defect of its fault that covers its track, and is at least as
-  strict and as urgent. A defect has only track that bad readings or carried defects affect, and has
-  the grade of its worst reading, which is a real or carried one. A grade has the highest speed whose
-  limits are met, or closes the track.
+  strict and as urgent. A defect has only track that bad readings or carried defects affect. It takes
+  its speed and urgency from its worst reading, which is a real or carried one. That speed is the
+  highest whose limits the reading meets. If it meets none, the track is closed.
 - **Repairs.** A defect goes up one urgency, as far as immediate, exactly when a different fault
-  overlaps it, and lists exactly those defects. Its deadline is the table's for that urgency, or the
-  earliest of those that it continues if that's sooner, and is never later than any of its bad
-  readings allows, apart from the wait for Monday with `weekends_off`.
+  overlaps it, and lists exactly those defects. Going up never puts a repair off. The deadline is the
+  table's for that urgency, unless a defect that it continues was due sooner. It's never later than
+  any of its bad readings allows, apart from the wait for Monday with `weekends_off`.
 - **Weekends.** With `weekends_off`, the table's date moves from a Saturday or a Sunday to the Monday
   after, unless the repair is immediate. No other date moves, and without the field none does. With
   it, a repair is due at a weekend only if it's immediate, or keeps a date from the previous report.
-  Going up an urgency never puts a repair off.
-- **Following.** Wherever an earlier defect's track is unmeasured for its fault, or still has it, a
-  listed defect covers that spot, continues it and is due no later. All of a carried defect's track is
-  held to the speed that today's tables allow its old worst value. Each defect's status and first-seen
-  date, which defects it continues, and which are cleared, are exactly as given above.
-- **Ids.** They follow the rule above, and no two defects share one. An id that's below the previous
-  report's next only goes to a defect that continues it.
-- **Zones.** They never overlap, and merging never raises a speed. A defect's speed holds for its
-  margin too, as far as the line goes. Each zone has the speed of a defect that it lists, and is at
-  least `shortest_m` long, or is the whole line. Track that needs one speed for that long, counting
-  margins and signs, gets exactly that speed, and no zone if it's the line's.
+- **Following.** Wherever an earlier defect's track still has that fault, or is listed as unmeasured
+  for it, a defect covers that spot, continues the earlier one and is due no later. All of a carried
+  defect's track is held to the speed that today's tables allow its old worst value. Each defect's
+  status and first-seen date, which defects it continues, and which are cleared, are exactly as given
+  under "From one survey to the next".
+- **Ids.** They follow the rule in that section, and no two defects share one. An id that's below the
+  previous report's `next_id` only goes to a defect that continues it.
+- **Zones.** They never overlap, and merging never raises a speed. Each zone has the speed of a defect
+  that it lists, and is at least `shortest_m` long, or is the whole line. A defect's speed holds over
+  its own track and its margins, lengthened to `shortest_m` and then out to the signs, as far as the
+  line goes. Where that leaves one speed for at least `shortest_m`, the track gets exactly that speed,
+  and no zone if it's the line's.
 - **Lifting.** Fixing a zone's listed defects returns all of it to the line's speed, and leaving any
-  of them doesn't. That takes a repair to remove its own defect and change no other.
+  of them doesn't. This assumes that each repair removes its own defect and changes no other.
 - **Unmeasured track.** The list is exact to the millimetre for all five faults, including runs of
   cant that are too short for twist, and each entry is a whole gap. Such track is never passed, and
   `clearance_at` never calls it measured. Whatever the standard, track that goes further than its
   shortest twist length without a value for cant is unmeasured for twist.
 - **Passing.** Track is passed exactly where it has no defect, zone or gap, so a sound line that's
-  fully measured is passed. `Survey` and `assess` refuse only a reading that's off the line or
-  repeated, a line that's too fast for the tables, a date too near the calendar's end, a previous
-  report for one of the last three reasons above, or one whose next id is above 2^62.
+  fully measured is passed.
+- **Refusals.** `Survey` refuses only a reading that's off the line or repeated. `assess` refuses only
+  a line that's too fast for the tables, a date too near the calendar's end, or a previous report
+  that it can't follow. That's one that's dated after the survey, has a defect off the line, has a
+  carried defect that today's standard can't grade, or has a `next_id` above 2^62.
 
 ## Where the proofs stop
+- They count track as measured wherever its values are no more than `max_spacing_m` apart. So a short
+  defect from a closer-spaced survey, even one that closed the track, is cleared if it falls between
+  two such good values. A brief sensor dropout over it is enough.
 - They take the design as given. The gauge, cant and versine that a curve should have are only tested.
 - They end at the `Assessment`. Reading the files, the reports and the exit code are only tested.
-  So each step of a chain is proved, but handing its defects on through the JSON is only tested.
-- They're about calls that return, and don't rule out a panic.
-- They share a few short definitions with the code, such as when two stretches overlap, the order of
-  the urgencies, and the zone that a lone defect asks for. That zone is proved to cover its margin,
-  and to go less than one sign interval further than it needs to.
+  So each step of a chain is proved, but handing its defects and its next id on through the JSON is
+  only tested.
+- They're about calls that return, and don't rule out a panic or running out of memory.
+- They share a few short definitions with the code, so a slip in one could go unnoticed by them. Those
+  include that a blank cell gives no value, when two stretches overlap, and the order of the urgencies.
+- A lone defect's zone is proved to cover its margins, and to go less than one sign interval further
+  than it needs to at each end. Its exact ends are only tested.
 
 ## What's only tested
 - That track which is built as drawn has no alignment defect, whichever rail is measured, and which
