@@ -72,3 +72,50 @@ These limits were settled by earlier tickets, and behave as README.md says:
 - **Permanent gaps.** A defect from 18 to 182 m, with gauge 1470 at 180 m, is repaired throughout. One
   blank at 20 m keeps the whole line CLOSED.
 - **A survey's ends.** A closure at 200 m gets no margin beyond the line's end.
+
+## 2027-01-08, of cbb4a8a
+This looked where the review above didn't, and found no new bug. The code hasn't changed since then, so
+that review's bugs and questions are still open.
+
+### What was tried
+- 1,000 chains of three random surveys on curved lines, with gaps, blanks and shuffled rows. Each was
+  also seen from the other end, moved to straddle the datum, and moved to each end of the range of
+  positions. Defects, deadlines, zones and gaps were the same each way. Following a report with its own
+  readings changed no defect or zone. Zones ended at signs, and they and the track between them were
+  long enough.
+- 6,000 lines of the tightest curves, with chords from 1 mm to 20 m, transitions down to 1 mm and gauges
+  up to 100 m. None panicked, and each report could be followed.
+- 5,000 spellings of a measurement. Each was read and printed exactly, or refused. Some valid exponents
+  are refused, so `1.5e1` is bad input though `15e-1` isn't. So is a Windows-1252 letter or an unquoted
+  inch mark in a notes column.
+- A million readings on 5,000 reverse curves, and noisy ones with eight twist lengths or with zones from
+  no length to the whole line. Each took under 3 s and 450 MB. A curve for every metre took 16 s.
+- The library from another project, by `stet add` and README.md's sample, with previous reports built
+  by hand. Also repeated and misspelled options, and a report that another program had reformatted.
+
+### For the owner to decide
+Each of these was seen, and keeps to the written rules, but could hurt a user. The standard, date, line
+and readings are as in the review above.
+
+1. **A second `--previous` silently replaces the first.** One gang measures 0 to 110 m, and finds gauge
+   1470 at 50 m. Another measures 90 to 200 m, and finds it at 150 m. The next day, with no readings and
+   `--previous a.json --previous b.json`, only the closure at 150 m is carried. The one at 50 m is neither
+   listed nor cleared, and its track is only unmeasured. Should a repeated option be refused?
+2. **Following an older report by mistake loses a closure, and reuses its id.** On 01-05, gauge 1447 at
+   20 m is D1. On 02-05, gauge 1470 at 100 m is D2, CLOSED. On 02-06, a survey of 0 to 60 m follows the
+   report of 01-05. The closure is gone, and D2 is now top 12 at 40 m. The text report names the survey
+   that it follows, but the JSON doesn't, so another program can't notice. Should it?
+3. **Easing a tolerance can block the report of a new closure.** Gauge 1447 at 20 m is D1. The wide
+   tolerance then becomes 12 mm, and the next survey has a blank gauge at 20 m and 1470 at 100 m. It's
+   refused for D1, with exit code 2, so nothing tells of the closure. Leaving out `--previous` would lose
+   every known deadline, and README.md gives no other way out.
+4. **Closures spread over sound track.** Gauge 1470 at 40, 98 and 158 m makes 12 m of defects, and closes
+   all 200 m. The track between their zones, and out to each end, is shorter than `shortest_m`, and takes
+   a closure as it would any other speed. That's safe, but could close a terminus or a crossover.
+
+These two limits in README.md weren't in the review above, and behave as it says:
+
+- **Permanent speed limits.** Gauge 1453 on a curve of 25 m radius gets a zone of 30 km/h, and the rest
+  of the curve is passed at 50 km/h. Nothing in the report says that a lower limit may apply.
+- **Lifting a zone.** Cant 14 at 100 m gives a 10 km/h zone that lists only the twist, and not the cant
+  defect that causes it.
