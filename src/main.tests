@@ -1,5 +1,6 @@
 // These tests run the real main on a simulated machine.
 import server/scenarios { CommandResult, run_command, write_file }
+import ./units { Metres }
 
 const example_line: Str = embed "../example/line.json"
 const example_standard: Str = embed "../example/standard.json"
@@ -557,5 +558,72 @@ test "a repair that's no longer immediate keeps its weekend deadline" with scena
     closed = survey_on("01-09", readings_with([gauge_at(100, "1470")]), none)
     eased = survey_on("01-10", readings_with([gauge_at(100, "1447")]), closed)
     expect listed(eased, "defects", "id urgency deadline is_overdue") == ["D1 routine 01-09 true"]
+  })
+}
+
+// Returns sound readings from 0 to 200 m, except for the gauge.
+fn readings_every(spacing: Metres, gauge: fn(Metres) -> Text) -> Text {
+  positions = List.filled_by(Metres(200).units / spacing.units + 1, index => spacing * index)
+  header + positions.map(at => "{at},{gauge(at)},0,0,0\n").join("")
+}
+
+// Gives the scene a first report, whose one defect closes the track from 100.75 to 101.25 m.
+fn with_short_closure(scene: fn(CommandResult)) {
+  with_example(() => {
+    write_file("line.json", short_line.replace("40", "200"))
+    readings = readings_every(0.25, at => if at == 101 { "1470" } else { "1435" })
+    closure = survey_on("01-05", readings, none)
+    expect listed(closure, "defects", "id from_m to_m speed_kmh") == ["D1 100.750 101.250 0"]
+    scene(closure)
+  })
+}
+
+test "a short closure is carried by a survey that steps over it" with scenarios {
+  readings = each(
+    readings_every(0.25, at => if 100.25 <= at <= 101.75 { "" } else { "1435" }),
+    readings_every(0.25, at => if at == 101 { "" } else { "1435" }),
+    readings_with([]),
+    readings_with([]) + "101.25,1435,0,0,0\n",
+  )
+  with_short_closure(closure => {
+    result = survey_on("01-06", readings, closure)
+    expect defects_in(result) == ["D1 gauge carried 100.750 101.250 0 immediate 01-05"]
+    expect listed(result, "defects", "worst_mm worst_at_m is_overdue") == ["35 101 true"]
+    expect zones_in(result) == ["85 120 0 [D1]"]
+    expect listed(result, "unmeasured", "faults").is_empty() and cleared_in(result).is_empty()
+    expect result.exit_code == 1
+  })
+}
+
+test "a short closure is cleared by a good gauge between its ends" with scenarios {
+  sound = readings_every(0.25, _ => "1435")
+  readings = each(
+    sound,
+    sound.replace("\n101.000,1435,0,0,", "\n101.000,1435,0,,"),
+    readings_with([]) + "101.2,1435,0,0,0\n",
+  )
+  with_short_closure(closure => {
+    result = survey_on("01-06", readings, closure)
+    expect result.exit_code == 0 and cleared_in(result) == ["D1 gauge 100.750 101.250"]
+  })
+}
+
+test "a defect at an end of the line is cleared by a good gauge at that end" with scenarios {
+  (at, track) = each((0, "0 2"), (200, "198 200"))
+  with_report_a(_ => {
+    closure = survey_on("01-05", readings_with([gauge_at(at, "1470")]), none)
+    result = survey_on("01-06", readings_with([]), closure)
+    expect result.exit_code == 0 and cleared_in(result) == ["D1 gauge {track}"]
+  })
+}
+
+test "a mild reading beside a closure that was stepped over doesn't reopen it" with scenarios {
+  readings =
+    readings_every(0.25, at => if at == 101 { "" } else if at == 101.25 { "1447" } else { "1435" })
+  with_short_closure(closure => {
+    result = survey_on("01-06", readings, closure)
+    expect defects_in(result) == ["D1 gauge carried 100.750 101.500 0 immediate 01-05"]
+    expect listed(result, "defects", "worst_mm worst_at_m") == ["35 101"]
+    expect zones_in(result) == ["85 120 0 [D1]"]
   })
 }
