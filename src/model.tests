@@ -247,11 +247,13 @@ fn Model.continued(self, cluster: Cluster) -> List<Repair> {
 
 fn Model.carried_flaws(self, fault: Fault) -> List<Flaw> {
   last = @before.last() else return []
-  gaps = @gaps(fault)
+  (gaps, values) = (@gaps(fault), @values(fault))
   var flaws = List<Flaw?>()
   for repair in last.repairs {
     (track, worst) = (repair.defect.stretch, repair.defect.worst)
-    if repair.defect.fault != fault or not gaps.any(gap => overlap(gap, track)) { continue }
+    if repair.defect.fault != fault { continue }
+    has_value = values.any(value => track.from < value.at < track.to or value.at == worst.at)
+    if has_value and not gaps.any(gap => overlap(gap, track)) { continue }
     match worst.check {
       :twist(which) => for index, length in @standard.twist_lengths {
         if length == last.standard.twist_lengths[which] {

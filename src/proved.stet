@@ -380,6 +380,57 @@ pub proof fn never_too_fast_on_a_carried_defect(
   }
 }
 
+// Says that nothing on a known defect's own track was read for its fault. Its two ends are where
+// the good readings beside it were, so they don't count unless it was worst there.
+pub spec fn was_not_looked_at(known: EarlierDefect, survey: Survey) -> Bool {
+  every reading in survey.readings {
+    reading.value_for(known.fault) is none
+      or reading.at < known.stretch.from
+      or reading.at > known.stretch.to
+      or ((reading.at == known.stretch.from or reading.at == known.stretch.to)
+        and reading.at != known.worst_at)
+  }
+}
+
+// However good and however close the values on each side are, a defect that nobody looked at stays
+// listed in full and is due no later, and trams are held to what its old worst value allows.
+pub proof fn unseen_defect_is_never_cleared(
+  survey: Survey,
+  standard: Standard,
+  previous: PreviousReport,
+  known: EarlierDefect,
+  position: Position,
+) {
+  require previous.defects.has(known), was_not_looked_at(known, survey)
+  require known.stretch.from <= survey.line.track_at(position) < known.stretch.to
+
+  claim if assess(survey, standard, previous) returns assessment {
+    not assessment.cleared.has(known) and not assessment.is_passed()
+  }
+
+  claim if assess(survey, standard, previous) returns assessment {
+    any repair in assessment.repairs {
+      repair.defect.fault == known.fault
+        and repair.defect.stretch.contains(known.stretch)
+        and repair.history.continues.has(known.id)
+        and repair.deadline <= known.deadline
+    }
+  }
+
+  claim if assess(survey, standard, previous) returns assessment {
+    every check: Check {
+      if is_check_for(known, standard, check) {
+        is_safe(assessment.clearance_at(position), standard, check, known.worst)
+      }
+    }
+  }
+
+  if assess(survey, standard, previous) returns _ {
+    prove can_grade(known, standard)
+    carried_defect_is_kept(survey, standard, previous, known)
+  }
+}
+
 // One listed defect has all of a carried one's track, and is as strict as today's tables ask.
 proof fn carried_defect_is_kept(
   survey: Survey,
