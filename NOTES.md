@@ -26,6 +26,7 @@
     left out, no deadline moves.
 13. An immediate repair is never put off for a weekend, even if it's immediate only because faults
     coincide.
+14. A known defect is never cleared by a survey that has no value for its fault on its own track.
 
 ## Other rules
 - A value that's exactly on a limit is within it.
@@ -70,6 +71,7 @@
 - Positions and lengths go up to 10,000 km, and measurements and limits up to 100 m.
 - A carried defect keeps all its old track and its old worst value, even if that very spot now
   measures well. If it ties with a new reading in band, size and position, either is named.
+- If an edited report puts a defect's worst position beyond its ends, a value there doesn't clear it.
 - If a standard lists a carried twist's length twice, the stricter grade counts, as for a reading.
 - A deadline that was brought forward stays there, even once the urgency has dropped again.
 - A deadline that was moved to a Monday is handed on as that Monday, even if `weekends_off` is then

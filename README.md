@@ -67,9 +67,11 @@ Here the second survey checks some repairs, and measures only the track from 180
     0 to 180    gauge, cant, top, alignment, twist
     260 to 400  gauge, cant, top, alignment, twist
 
-- **Carried.** An earlier defect is carried if any of its track is now unmeasured for its fault. It
-  counts as one more bad reading, with all its old track and its old worst value, which today's
-  standard grades. A defect that includes one has the status `carried`.
+- **Carried.** An earlier defect is carried if any of its track is now unmeasured for its fault. It's
+  also carried if the survey steps over it, with no value for its fault strictly between its ends and
+  none at its worst position. For twist, that's a value for cant. A carried defect counts as one more
+  bad reading, with all its old track and its old worst value, which today's standard grades. A
+  defect that includes one has the status `carried`.
 - **Repeat or new.** A defect continues every earlier defect of its fault that it overlaps, and is
   new if there are none. It has the earliest of their first-seen dates, and the earliest of their
   deadlines and its own. It's overdue from the day after that.
@@ -156,6 +158,8 @@ is overdue from the day after it. A survey may be dated on any day. Two kinds of
   the parts should overlap.
 - **The same marks.** Defects are followed by position alone, so both surveys must measure positions
   from the same marks. A report doesn't name its line, so another line's may be accepted.
+- **Short dropouts.** A dropout within `max_spacing_m` can still hide part of a longer defect, since
+  one value on its track is then enough to clear it. So keep that field close to the real spacing.
 - **Permanent gaps.** A defect that reaches into a permanent gap stays until that's measured by hand.
 - **A change of standard.** A carried defect keeps only its worst value. After the standard changes,
   another of its readings may have become the worst, and that isn't seen until the track is measured
@@ -202,10 +206,11 @@ words, and src/proved.stet has the harm that's ruled out.
   after, unless the repair is immediate. No other date moves, and without the field none does. With
   it, a repair is due at a weekend only if it's immediate, or keeps a date from the previous report.
 - **Following.** Wherever an earlier defect's track still has that fault, or is listed as unmeasured
-  for it, a defect covers that spot, continues the earlier one and is due no later. All of a carried
-  defect's track is held to the speed that today's tables allow its old worst value. Each defect's
-  status and first-seen date, which defects it continues, and which are cleared, are exactly as given
-  under "From one survey to the next".
+  for it, a defect covers that spot, continues the earlier one and is due no later. If the survey has
+  no value for its fault on its own track, that goes for all of it, and the line isn't passed. All of
+  a carried defect's track is held to the speed that today's tables allow its old worst value. Each
+  defect's status and first-seen date, which defects it continues, and which are cleared, are exactly
+  as given under "From one survey to the next".
 - **Ids.** They follow the rule in that section, and no two defects share one. An id that's below the
   previous report's `next_id` only goes to a defect that continues it.
 - **Zones.** They never overlap, and merging never raises a speed. Each zone has the speed of a defect
@@ -220,16 +225,15 @@ words, and src/proved.stet has the harm that's ruled out.
   `clearance_at` never calls it measured. Whatever the standard, track that goes further than its
   shortest twist length without a value for cant is unmeasured for twist.
 - **Passing.** Track is passed exactly where it has no defect, zone or gap, so a sound line that's
-  fully measured is passed.
+  fully measured is passed, unless the survey steps over a known defect.
 - **Refusals.** `Survey` refuses only a reading that's off the line or repeated. `assess` refuses only
   a line that's too fast for the tables, a date too near the calendar's end, or a previous report
   that it can't follow. That's one that's dated after the survey, has a defect off the line, has a
   carried defect that today's standard can't grade, or has a `next_id` above 2^62.
 
 ## Where the proofs stop
-- They count track as measured wherever its values are no more than `max_spacing_m` apart. So a short
-  defect from a closer-spaced survey, even one that closed the track, is cleared if it falls between
-  two such good values. A brief sensor dropout over it is enough.
+- They count track as measured wherever its values are no more than `max_spacing_m` apart. So one
+  good value on a known defect's track can clear it, even a closure whose worst spot wasn't read.
 - They take the design as given. The gauge, cant and versine that a curve should have are only tested.
 - They end at the `Assessment`. Reading the files, the reports and the exit code are only tested.
   So each step of a chain is proved, but handing its defects and its next id on through the JSON is

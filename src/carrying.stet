@@ -3,13 +3,21 @@ import ./coverage { gaps_for, is_unmeasured }
 import ./findings { Finding }
 import ./previous { CantFollow, EarlierDefect }
 import ./standard { Check, Fault, Standard }
-import ./survey { Survey }
+import ./survey { Reading, Survey }
 import ./units { Metres }
 
 pub spec fn is_carried(known: EarlierDefect, survey: Survey, standard: Standard) -> Bool {
-  any at: Metres {
+  (any at: Metres {
     known.stretch.covers(at) and is_unmeasured(survey, standard, known.fault, at)
-  }
+  }) or not any reading in survey.readings { looks_at(reading, known) }
+}
+
+// Says that the reading has a value on the defect's own track. Its ends are where the good readings
+// beside it were, so one counts only if it was worst there, as it may be at an end of the line.
+pub spec fn looks_at(reading: Reading, known: EarlierDefect) -> Bool {
+  reading.value_for(known.fault) is not none
+    and known.stretch.from <= reading.at <= known.stretch.to
+    and (known.stretch.from < reading.at < known.stretch.to or reading.at == known.worst_at)
 }
 
 pub fn carried_defects(
@@ -49,7 +57,22 @@ fn carried_of(
   if not earlier.any(known => known.fault == fault) { return [] }
 
   gaps = gaps_for(survey, standard, fault)
-  earlier.filter(known => known.fault == fault and known.stretch.overlaps_any(gaps))
+  earlier.filter(known => {
+    known.fault == fault and (known.stretch.overlaps_any(gaps) or not has_value_on(known, survey))
+  })
+}
+
+// A short defect can lie between two values that are close enough to leave no gap.
+fn has_value_on(known: EarlierDefect, survey: Survey) -> Bool {
+  claim result == any reading in survey.readings { looks_at(reading, known) }
+
+  track = known.stretch
+  first = survey.readings.partition_point(reading => reading.at < track.from)
+  end = survey.readings.partition_point(reading => reading.at <= track.to)
+  survey.readings[first..end].any(reading => {
+    reading.value_for(known.fault) is not none
+      and (track.from < reading.at < track.to or reading.at == known.worst_at)
+  })
 }
 
 // Says that this check is the one that grades the defect's worst value.

@@ -1,9 +1,12 @@
 import ./assessment { Assessment, assess }
 import ./fixtures {
-  between, date, earlier_defect, id, perfect_readings, report_of, sample_standard, survey_of,
+  between, date, earlier_defect, id, perfect, perfect_readings, report_of, sample_standard,
+  survey_of,
 }
 import ./previous { PreviousReport }
 import ./standard { Band, Grade, Limits }
+import ./stretch { Stretch }
+import ./units { Length, Position }
 
 // Assesses 100 m of perfect track, of which 49 to 51 m is unmeasured.
 fn assess_with_gap(known: EarlierDefect, standard: Standard) -> Assessment {
@@ -42,6 +45,33 @@ test "a closure stays while the sensor is out" {
   assessment = assess_with_gap(closure, sample_standard())
   expect assessment.clearance_at(48) == :measured(0)
     and assessment.clearance_at(50) == :unmeasured(0)
+}
+
+test "a defect between two values is carried, unless it was worst at one of them" {
+  (fault, twist_length) = each<(Fault, Length?)>((:gauge, none), (:alignment, none), (:twist, 2))
+  (track, worst_at, is_kept) = each<(Stretch, Position, Bool)>(
+    (between(20, 21), 20.5, true),
+    (between(20, 21), 20, false),
+    (between(20, 21), 21, false),
+    (between(19.999, 21), 20.5, false),
+    (between(20, 21.001), 20.5, false),
+    // Only a report that was edited can put the worst position off the defect's track.
+    (between(20.001, 20.999), 20, true),
+    (between(20.001, 20.999), 21, true),
+  )
+  known = EarlierDefect { ..earlier_defect(1, track.from, track.to), fault, worst_at, twist_length }
+  expect assess_with_gap(known, sample_standard()).repairs.map(repair => repair.defect.stretch)
+    == if is_kept { [track] } else { [] }
+}
+
+test "only a value for cant looks at a twist" {
+  twist = EarlierDefect { ..earlier_twist(), stretch: between(20, 21), worst_at: 20.5 }
+  (reading, is_kept) = each(
+    (Reading { ..perfect(20.5), cant: none }, true),
+    (Reading { at: 20.5, gauge: none, cant: 0, top: none, versine: none }, false),
+  )
+  survey = survey_of(100, perfect_readings(100) + [reading])
+  expect assess(survey, sample_standard(), report_of([twist])).is_passed() != is_kept
 }
 
 test "a carried twist is graded by its length, wherever today's standard lists that" {

@@ -276,12 +276,15 @@ pub proof fn no_needless_weekend_work(
   }
 }
 
-// A line that's measured throughout, and has no bad reading, is always passed.
+// A line that's measured throughout, and has no bad reading, is always passed, so long as every
+// known defect was looked at.
 pub proof fn sound_track_is_passed(survey: Survey, standard: Standard, previous: PreviousReport?) {
   require every seen: Observation { not is_bad(survey, standard, seen) }
   require every fault: Fault {
     every at: Metres { not is_unmeasured(survey, standard, fault, at) }
   }
+
+  require every known in earlier_defects(previous) { not was_not_looked_at(known, survey) }
 
   claim if assess(survey, standard, previous) returns assessment { assessment.is_passed() }
 
@@ -425,9 +428,10 @@ pub proof fn unseen_defect_is_never_cleared(
     }
   }
 
-  if assess(survey, standard, previous) returns _ {
+  if assess(survey, standard, previous) returns assessment {
     prove can_grade(known, standard)
     carried_defect_is_kept(survey, standard, previous, known)
+    prove not is_covered(assessment.passed, known.stretch.from)
   }
 }
 
