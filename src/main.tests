@@ -627,3 +627,38 @@ test "a mild reading beside a closure that was stepped over doesn't reopen it" w
     expect zones_in(result) == ["85 120 0 [D1]"]
   })
 }
+
+// Adds columns to the readings. `cells` returns a row's, given its position.
+fn with_columns(readings: Str, names: Str, cells: fn(Metres) -> Text) -> Text {
+  rows = readings.lines()[1..].map(row => {
+    at = Metres.read(row.cut(',').0) else panic("a row starts with its position")
+    "{row},{cells(at)}\n"
+  })
+
+  "{header.trim()},{names}\n{rows.join("")}"
+}
+
+test "ditto marks that would hide a bad reading are refused" with scenarios {
+  readings = readings_every(1, at => if at == 101 { "1470" } else { "1435" })
+  dittoed = with_columns(readings, "note", at => if 100 <= at <= 101 { `"` } else { "" })
+  with_report_a(_ => {
+    expect survey_on("01-05", dittoed, none)
+      == refused("readings.csv: column 6: has a line break, which could hide a row, on line 102")
+  })
+}
+
+test "so is a note of two lines" with scenarios {
+  noted = with_columns(readings_with([]), "note", at => if at == 100 { "\"a\nb\"" } else { "" })
+  with_report_a(_ => {
+    expect survey_on("01-05", noted, none)
+      == refused("readings.csv: column 6: has a line break, which could hide a row, on line 52")
+  })
+}
+
+test "any other quoted note is accepted, however the rows end" with scenarios {
+  noted = with_columns(readings_with([]), "note", at => if at == 100 { `"a, ""b"""` } else { "" })
+  (ending, last_ending) = each(("\n", "\n"), ("\n", ""), ("\r\n", "\r\n"), ("\r\n", ""))
+  with_report_a(_ => {
+    expect survey_on("01-05", noted.lines().join(ending) + last_ending, none).exit_code == 0
+  })
+}
