@@ -32,3 +32,43 @@ test "a reading off the line, or two at one position, are refused" {
   expect Survey(line, survey_date(), [perfect(-0.001)]) fails :off_the_line(_)
   expect Survey(line, survey_date(), [perfect(3), perfect(5), perfect(3)]) fails :measured_twice(_)
 }
+
+// The pieces that a quoted cell is drawn from. The last would be a row of its own without the
+// quotes.
+table Piece | text: Str {
+  word      | "x"
+  space     | " "
+  comma     | ","
+  quote     | `""`
+  lf        | "\n"
+  cr        | "\r"
+  row       | "\n9,1470,0,0,0,,"
+}
+
+type Row = Int where 0 <= it <= 3
+type Column = Int where 0 <= it <= 6
+
+test "every line is a row that's used, or else the readings are refused at that row" (
+  pieces: List<Piece>,
+  row: Row,
+  column: Column,
+  blank_lines: Row,
+  ends_in_crlf: Bool,
+) {
+  var rows: List<List<Text>> = ["{header.trim()},note,by".split(',').map(name => Text(name))]
+  for at in 1..=3 { rows.push(["{at}", "1435", "0", "0", "0", "", ""]) }
+
+  // Without a line break, only a cell that's ignored can hold any text.
+  drawn = pieces.map(piece => piece.text).join("")
+  has_break = pieces.any(piece => piece is :lf | :cr | :row)
+  rows[row][column] = "\"{rows[row][column]}{if has_break or column >= 5 { drawn } else { "" }}\""
+
+  ending: Str = if ends_in_crlf { "\r\n" } else { "\n" }
+  text = ending.repeat(blank_lines) + rows.map(cells => cells.join(",")).join(ending)
+  readings = read_csv(text) catch csv.RecordError(e) {
+    expect has_break and e.line == blank_lines + row + 1 and "{e}".contains("has a line break")
+    return
+  }
+
+  expect not has_break and readings == [perfect(1), perfect(2), perfect(3)]
+}
