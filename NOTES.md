@@ -27,10 +27,13 @@
 13. An immediate repair is never put off for a weekend, even if it's immediate only because faults
     coincide.
 14. A known defect is never cleared by a survey that has no value for its fault on its own track.
+15. Every row of the readings is either used or refused.
 
 ## Other rules
 - A value that's exactly on a limit is within it.
 - Other columns in the readings are ignored, but an unknown field in the JSON is refused.
+- A line break in a cell is an LF or a CR. A blank line, or a row whose cells are all empty, holds no
+  reading and is skipped.
 - A stretch includes its start but not its end. The line's very end goes with the track before it.
 - A bad reading affects the track as far as the reading on each side, up to `max_spacing_m` away. A
   bad twist affects its whole length as well.

@@ -97,7 +97,9 @@ A previous report is bad input if:
 [example/](example) has one of each. Metres may have three decimal places, and millimetres two. Left
 and right are as seen when facing higher positions.
 
-**Readings** are CSV, in any order. A blank cell is a value that wasn't measured.
+**Readings** are CSV, in any order. A blank cell is a value that wasn't measured. A cell may be
+quoted, but the readings are refused if any cell holds a line break, even in the header or in a column
+of notes. Otherwise two ditto marks (`"`) would hide the rows between them.
 
 | Column | Meaning |
 |-|-|
@@ -160,6 +162,8 @@ is overdue from the day after it. A survey may be dated on any day. Two kinds of
   from the same marks. A report doesn't name its line, so another line's may be accepted.
 - **Short dropouts.** A dropout within `max_spacing_m` can still hide part of a longer defect, since
   one value on its track is then enough to clear it. So keep that field close to the real spacing.
+- **A file cut short.** The last row of the readings needs no line ending, so a file that's cut short
+  inside its last cell can't be told from a whole one.
 - **Permanent gaps.** A defect that reaches into a permanent gap stays until that's measured by hand.
 - **A change of standard.** A carried defect keeps only its worst value. After the standard changes,
   another of its readings may have become the worst, and that isn't seen until the track is measured

@@ -22,7 +22,24 @@ Reading is csv.Csv {
 }
 
 pub fn read_csv(text: Str) -> List<Reading> {
+  check_one_line_each(text)
   csv.decode<Reading>(text, ',', csv.RecordOptions { trim_cells: true })
+}
+
+// CSV lets a quoted cell run over several lines, so two ditto marks would make a note of the rows
+// between them. What isn't CSV at all is left for the decoder to refuse.
+fn check_one_line_each(text: Str) {
+  if not text.has('"') { return }
+
+  var rows = csv.reader(text, ',')
+  while rows.next() catch _ { false } {
+    index = rows.row.find_where(cell => cell.has('\n') or cell.has('\r')) else continue
+    fail csv.RecordError {
+      column: "column {index + 1}",
+      line: rows.line,
+      message: "has a line break, which could hide a row",
+    }
+  }
 }
 
 // Returns the value in which a fault would show.

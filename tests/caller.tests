@@ -1,4 +1,5 @@
 // Uses the library by its name, and so sees only what another project would.
+import csv
 import json
 import sim
 import tasks
@@ -86,4 +87,12 @@ test "another project can give its gangs the weekends off" {
   monday = time.Date.of(2027, 1, 4) else panic("that's a date")
   assessment = assess(Survey(line, monday, read_csv(example_readings)), standard)
   expect assessment.repairs[0].deadline == time.Date.of(2027, 4, if weekends_off { 5 } else { 4 })
+}
+
+test "another project can't lose a reading between ditto marks" {
+  header = "position_m,gauge_mm,cant_mm,top_mm,versine_mm,note"
+  expect read_csv("{header}\n0,1435,0,0,0,\"\n1,1470,0,0,0,\"\n") fails csv.RecordError {
+    line: 2,
+    ..,
+  }
 }
