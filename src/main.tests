@@ -662,3 +662,29 @@ test "any other quoted note is accepted, however the rows end" with scenarios {
     expect survey_on("01-05", noted.lines().join(ending) + last_ending, none).exit_code == 0
   })
 }
+
+test "a second previous report is refused, and doesn't replace the first" with scenarios {
+  second = each("--previous b.json", "--previous=b.json", "--previous a.json")
+  with_report_a(_ => {
+    near = readings_with([gauge_at(50, "1470")], 110)
+    far = header + readings_with([gauge_at(150, "1470")]).lines()[46..].join("\n")
+    write_file("a.json", survey_on("01-05", near, none).stdout)
+    write_file("b.json", survey_on("01-05", far, none).stdout)
+    write_file("readings.csv", header)
+    expect run_command(command.replace("01-05", "01-06 --previous a.json {second}"))
+      == refused("--previous was given twice (see --help)")
+  })
+}
+
+test "no other value may be given twice either, even if it's the same" with scenarios {
+  (again, message) = each(
+    ("--date 2027-01-05", "--date was given twice"),
+    ("--line line.json", "--line was given twice"),
+    ("--standard standard.json", "--standard was given twice"),
+    ("readings.csv", "too many arguments for READINGS: expected 1"),
+  )
+  with_report_a(_ => {
+    write_file("readings.csv", readings_with([]))
+    expect run_command("{command} {again}") == refused("{message} (see --help)")
+  })
+}
