@@ -27,7 +27,7 @@
 13. An immediate repair is never put off for a weekend, even if it's immediate only because faults
     coincide.
 14. A known defect is never cleared by a survey that has no value for its fault on its own track.
-15. Every row of the readings is either used or refused.
+15. Every row of the readings is either used or refused, and no file that's given is silently dropped.
 
 ## Other rules
 - A value that's exactly on a limit is within it.

@@ -32,7 +32,8 @@ track that wasn't measured. It can follow each defect from one survey to the nex
 
 `--json` writes the same for other programs, along with the stretches that passed. The exit code is
 0 if the whole line is passed, 1 if it isn't, 2 for bad input, and 3 if the report couldn't be
-written. The example's limits are made up, and aren't any operator's.
+written. Giving an option more than once is bad input, even with the same value. The example's limits
+are made up, and aren't any operator's.
 
 ## From one survey to the next
 `--previous FILE` takes the last survey's JSON report, whether or not that was made with this option.

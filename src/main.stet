@@ -68,7 +68,7 @@ fn run(options: Options) -> Outcome {
 }
 
 fn main() -> u8 {
-  options = cli.read<Options>("trambands") catch e { return cli.report(e) }
+  options = cli.read<Options>("trambands", reject_repeats: true) catch e { return cli.report(e) }
   outcome = run(options) catch e {
     return io.report(2, "trambands: {system.unquoted_line(e.message)}")
   }
