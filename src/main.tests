@@ -688,3 +688,39 @@ test "no other value may be given twice either, even if it's the same" with scen
     expect run_command("{command} {again}") == refused("{message} (see --help)")
   })
 }
+
+// Returns the text report's table of defects, once wide gauge every 4 m from 10 m has joined up.
+fn defects_joined_to(last: Int) -> List<Text> {
+  worn = List.filled_by(last / 2 - 4, index => gauge_at(10 + 2 * index, "1447"))
+  apart = survey_on("01-05", readings_with(worn.filter(cell => cell.at % 4 == 2)), none)
+  write_file("previous.json", apart.stdout)
+  write_file("readings.csv", readings_with(worn + [top_at(10, "12")]))
+  report = run_command(command.replace("01-05", "01-06 --previous previous.json")).stdout
+  report.lines()[6..9].map(row => "{row}")
+}
+
+test "a list of more than 30 characters doesn't widen the continues column" with scenarios {
+  with_report_a(_ => {
+    expect defects_joined_to(42) == [
+      "id   fault  where (m)  worst         allows   urgency   repair by   status  first seen  "
+        + "continues  coincides with",
+      "D1   gauge  8 to 44    +12 mm at 10  50 km/h  priority  2027-02-03  repeat  2027-01-05  "
+        + "D1, D2, D3, D4, D5, D6, D7, D8, D9  D10",
+      "D10  top    8 to 12    +12 mm at 10  50 km/h  priority  2027-02-03  new     2027-01-06  "
+        + "none       D1",
+    ]
+  })
+}
+
+test "a list of 30 characters does" with scenarios {
+  with_report_a(_ => {
+    expect defects_joined_to(38) == [
+      "id  fault  where (m)  worst         allows   urgency   repair by   status  first seen  "
+        + "continues                       coincides with",
+      "D1  gauge  8 to 40    +12 mm at 10  50 km/h  priority  2027-02-03  repeat  2027-01-05  "
+        + "D1, D2, D3, D4, D5, D6, D7, D8  D9",
+      "D9  top    8 to 12    +12 mm at 10  50 km/h  priority  2027-02-03  new     2027-01-06  "
+        + "none                            D1",
+    ]
+  })
+}
