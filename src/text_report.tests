@@ -1,8 +1,9 @@
 import ./assessment { assess }
 import ./fixtures {
-  between, canted, date, earlier_defect, indexes_of, perfect_readings, report_of, sample_standard,
-  straight_line, survey_of,
+  between, canted, date, earlier_defect, id, indexes_of, perfect_readings, report_of,
+  sample_standard, straight_line, survey_of,
 }
+import ./previous { EarlierDefect, PreviousReport }
 import ./random_survey { random_survey }
 import ./survey { Survey }
 import ./units { Millimetres }
@@ -100,4 +101,53 @@ test "a follow-up shows each defect's history and what's cleared, and marks and 
 test "nothing is overdue on the day of its deadline" {
   report = follow_up_on("2027-01-29")
   expect report.lines()[2] == "0 repairs overdue" and not report.contains("OVERDUE")
+}
+
+// A gauge defect, with how many earlier ones it continues and whether a top defect coincides.
+data Join { continued: Count, has_top: Bool }
+type Count = Int where 0 <= it <= 12
+
+fn assess_joins(joins: [Join], first_id: Int) -> Assessment {
+  last = 4 * joins.size + 4
+  var readings = perfect_readings(last), earlier = List<EarlierDefect>()
+  for index, join in joins {
+    at = 4 * index + 2
+    readings[at].gauge = 1453
+    if join.has_top { readings[at].top = 13 }
+    for _ in 0..join.continued {
+      earlier.push(earlier_defect(first_id + earlier.size, Metres(at), Metres(at + 1)))
+    }
+  }
+
+  previous = PreviousReport(date("2027-01-01"), earlier, id(first_id + earlier.size))
+  assess(survey_of(Metres(last), readings), sample_standard(), previous)
+}
+
+test "however defects join, every list is whole, and a long one pads no other row" (
+  joins: List<Join>,
+  ids_used: u16,
+) {
+  assessment = assess_joins(joins, Int(ids_used) + 1)
+  report = text_report(assessment)
+  expect not report.contains(" ".repeat(32))
+
+  rows = (report.cut_text("\nDefects\n").1 else return).lines()
+  start = rows[0].find_bytes("continues") else panic("a follow-up has that heading")
+  next = rows[0].find_bytes("coincides with") else panic("every report has that heading")
+  var widest = "continues".size
+  for index, repair in assessment.repairs {
+    ids = repair.history.continues.map(earlier => "{earlier}")
+    list: Text = if ids.is_empty() { "none" } else { ids.join(", ") }
+    if list.size <= 30 { widest = max(widest, list.size) }
+
+    var expected = copy list
+    if assessment.ids_of(repair.coincides_with) is [partner] {
+      expected += " ".repeat(if list.size > 30 { 2 } else { next - start - list.size })
+      expected += "{partner}"
+    }
+
+    expect rows[index + 1][start..] == expected
+  }
+
+  expect next == start + widest + 2
 }
