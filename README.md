@@ -81,6 +81,9 @@ Here the second survey checks some repairs, and measures only the track from 180
 - **Ids.** In order along the line, each defect takes the lowest id that it continues and that isn't
   yet taken, or else the next number that the chain of reports has never used.
 
+In the text report, a `continues` list of more than 30 characters is written whole, but doesn't widen
+its column. Two spaces separate it from any next cell.
+
 In the JSON, each defect gains `status`, `first_seen`, `is_overdue` and `continues`, and the report
 gains `next_id` and `cleared`. Write it to a new file, since the shell empties a file before the
 command can read it.

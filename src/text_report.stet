@@ -9,6 +9,8 @@ import ./standard { Standard }
 import ./stretch { Stretch }
 import ./units { Metres, Speed }
 
+const max_aligned_list = 30  // A longer `continues` list doesn't widen its column.
+
 pub fn text_report(assessment: Assessment) -> Text {
   line = assessment.line.stretch()
   passed = assessment.passed.sum(stretch => stretch.length())
@@ -17,19 +19,13 @@ pub fn text_report(assessment: Assessment) -> Text {
     "Survey of {assessment.date}, {span(line)} m at {assessment.line.speed} km/h: {verdict}\n"
   report += "{metres(passed)} of {metres(line.length())} m passed\n"
 
-  var headings: List<Text> = ["id", "fault", "where (m)", "worst", "allows", "urgency", "repair by"]
   if assessment.previous_date is some(previous_date) {
     overdue = assessment.repairs.count(repair => repair.is_overdue_on(assessment.date))
     report += "{overdue.with_noun("repair", "repairs")} overdue\n"
     report += "Follows the survey of {previous_date}\n"
-    headings += ["status", "first seen", "continues"]
   }
 
-  report += section(
-    "Defects",
-    headings + ["coincides with"],
-    assessment.repairs.map(repair => repair_row(repair, assessment)),
-  )
+  report += defects_section(assessment)
   if assessment.previous_date is not none {
     report += section(
       "Cleared defects",
@@ -62,6 +58,33 @@ fn section(title: Str, take headings: List<Text>, take rows: List<List<Text>>) -
   if rows.is_empty() { return "\n{title}: none\n" }
   rows.insert(0, headings)
   "\n{title}\n{unicode.format_table(rows, [])}"
+}
+
+fn defects_section(assessment: Assessment) -> Text {
+  var headings: List<Text> = ["id", "fault", "where (m)", "worst", "allows", "urgency", "repair by"]
+  var rows = assessment.repairs.map(repair => repair_row(repair, assessment))
+  if assessment.previous_date is none {
+    return section("Defects", headings + ["coincides with"], rows)
+  }
+
+  var width = "continues".size
+  for row in rows {
+    list = row[row.size - 2]
+    if list.size <= max_aligned_list { width = max(width, list.size) }
+  }
+
+  headings += ["status", "first seen", "continues", "coincides with"]
+  join_last_cells(edit headings, width)
+  for edit row in rows { join_last_cells(edit row, width) }
+  section("Defects", headings, rows)
+}
+
+// A table pads every cell but a row's last to the widest in its column. As one cell, these two can
+// be lined up at a width that the first may overrun.
+fn join_last_cells(edit row: List<Text>, width: Int) {
+  last = row.remove(row.size - 1)
+  edit joined = row[row.size - 1]
+  if not last.is_empty() { joined = "{joined.pad_end(width)}  {last}" }
 }
 
 fn repair_row(repair: Repair, assessment: Assessment) -> List<Text> {
