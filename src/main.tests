@@ -724,3 +724,21 @@ test "a list of 30 characters does" with scenarios {
     ]
   })
 }
+
+test "two other columns may share a name, and change neither report" with scenarios {
+  dated = command + each("", " --json")
+  readings = readings_with([gauge_at(100, "1453")])
+  with_report_a(_ => {
+    write_file("readings.csv", readings)
+    plain = run_command(dated)
+    write_file("readings.csv", with_columns(readings, "note,note", _ => "a,b"))
+    expect plain.exit_code == 1 and run_command(dated) == plain
+  })
+}
+
+test "a second gauge_mm column is refused" with scenarios {
+  with_report_a(_ => {
+    expect survey_on("01-05", with_columns(readings_with([]), "gauge_mm", _ => "1470"), none)
+      == refused("readings.csv: two columns have the same name, on line 1")
+  })
+}
