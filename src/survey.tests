@@ -72,3 +72,40 @@ test "every line is a row that's used, or else the readings are refused at that 
 
   expect not has_break and readings == [perfect(1), perfect(2), perfect(3)]
 }
+
+// The last five are real columns' names, with and without the spaces that are ignored.
+table Heading | text: Str {
+  note        | "note"
+  spaced_note | " note"
+  by          | "by"
+  unnamed     | ""
+  space       | " "
+  position    | "position_m"
+  gauge       | " gauge_mm"
+  cant        | `"cant_mm"`
+  top         | "top_mm\t"
+  versine     | "versine_mm"
+}
+
+test "more columns change nothing, wherever they are, unless one repeats a real one" (
+  others: List<(Heading, u8)>,
+  allows_real: Bool,
+) {
+  var names = header.trim().split(',').list(), cells: List<Str> = ["1", "1436", "2", "3", "4"]
+  var repeats_real = false
+  for (heading, place) in others {
+    is_real = heading is :position | :gauge | :cant | :top | :versine
+    if is_real and not allows_real { continue }
+    repeats_real = repeats_real or is_real
+    at = Int(place) % (names.size + 1)
+    names.insert(at, heading.text)
+    cells.insert(at, "9")
+  }
+
+  text = "{names.join(",")}\n{cells.join(",")}\n"
+  if repeats_real {
+    expect read_csv(text) fails csv.ParseError { line: 1, kind: :duplicate_column }
+  } else {
+    expect read_csv(text) == [Reading { at: 1, gauge: 1436, cant: 2, top: 3, versine: 4 }]
+  }
+}
