@@ -31,7 +31,8 @@
 
 ## Other rules
 - A value that's exactly on a limit is within it.
-- Other columns in the readings are ignored, but an unknown field in the JSON is refused.
+- Spaces and tabs around a column's name don't make it another column.
+- An unknown field in the JSON is refused.
 - A line break in a cell is an LF or a CR. A blank line, or a row whose cells are all empty, holds no
   reading and is skipped.
 - A stretch includes its start but not its end. The line's very end goes with the track before it.

@@ -101,7 +101,8 @@ A previous report is bad input if:
 [example/](example) has one of each. Metres may have three decimal places, and millimetres two. Left
 and right are as seen when facing higher positions.
 
-**Readings** are CSV, in any order. A blank cell is a value that wasn't measured. A cell may be
+**Readings** are CSV, in any order. A blank cell is a value that wasn't measured. Each of the five
+columns below has to be there once. Any others are ignored, and may share a name. A cell may be
 quoted, but the readings are refused if any cell holds a line break, even in the header or in a column
 of notes. Otherwise two ditto marks (`"`) would hide the rows between them.
 

@@ -23,7 +23,37 @@ Reading is csv.Csv {
 
 pub fn read_csv(text: Str) -> List<Reading> {
   check_one_line_each(text)
-  csv.decode<Reading>(text, ',', csv.RecordOptions { trim_cells: true })
+  renamed = without_repeated_names(text)
+  csv.decode<Reading>(renamed else text, ',', csv.RecordOptions { trim_cells: true })
+}
+
+const padding = ascii_set(" \t")  // This is what `trim_cells` takes off a name.
+
+// The decoder lets columns share only a blank name, so this blanks the repeats among those that are
+// ignored. Returns none if there aren't any.
+fn without_repeated_names(text: Str) -> Text? {
+  var header = csv.reader(text, ',')
+  if not header.next() { return none }
+
+  real_names = csv.column_names<Reading>()
+  var seen = Set<Text>(), changes = List<csv.Change>()
+  for column, cell in header.row {
+    name = cell.trim_chars(padding)
+    if seen.has(name) and not cell.is_empty() {
+      if real_names.has(name) {
+        fail csv.ParseError { line: header.line, kind: :duplicate_column }
+      }
+
+      changes.push(:set(header.row_number, column, ""))
+    }
+
+    seen.add(name)
+  }
+
+  if changes.is_empty() { return none }
+  csv.with_changes(text, csv.Writer.for_programs(','), changes) catch csv.MissingRow(_) {
+    panic("the header was just read")
+  }
 }
 
 // CSV lets a quoted cell run over several lines, so two ditto marks would make a note of the rows

@@ -109,3 +109,10 @@ test "more columns change nothing, wherever they are, unless one repeats a real 
     expect read_csv(text) == [Reading { at: 1, gauge: 1436, cant: 2, top: 3, versine: 4 }]
   }
 }
+
+test "a shared name keeps each row's line, even after a byte-order mark or blank lines" {
+  (start, line) = each(("", 3), ("\u{feff}", 3), ("\n\r\n", 5))
+  text = "{start}note,note,{header}a,b,0,1435,0,0,0\n"
+  expect read_csv("{text},,,,,,\n") == [perfect(0)]
+  expect read_csv("{text}a,b,1,wide,0,0,0\n") fails csv.RecordError(e) and e.line == line
+}
