@@ -1,10 +1,7 @@
 # Notes
 
 ## Open questions
-- **Should `weekends_off` move a weekend deadline that a previous report has already set?** It
-  doesn't, since that would put off a known defect's repair, against rule 9. So a date that was set
-  without the field, or while the repair was immediate, may stay on a Saturday or a Sunday, and the
-  repair is then overdue on the Monday.
+None.
 
 ## Rules that must always hold
 1. A tram is never allowed over a defect faster than the operator's table permits, and where defects
@@ -80,6 +77,8 @@
 - A deadline that was brought forward stays there, even once the urgency has dropped again.
 - A deadline that was moved to a Monday is handed on as that Monday, even if `weekends_off` is then
   turned off. The new survey's own deadline still counts if it's sooner.
+- A deadline that a previous report set stays on a Saturday or a Sunday, even with `weekends_off`, and
+  the repair is then overdue on the Monday.
 - A `weekends_off` of `null` is refused, like any other value but `true` or `false`.
 - When defects join, the ids that aren't taken are neither listed as cleared nor used again.
 - An id is D and a number from 1, with no sign or leading zero. A survey is refused if its `next_id`

@@ -165,6 +165,9 @@ is overdue from the day after it. A survey may be dated on any day. Two kinds of
   the parts should overlap.
 - **The same marks.** Defects are followed by position alone, so both surveys must measure positions
   from the same marks. A report doesn't name its line, so another line's may be accepted.
+  Positions that drift by a defect's length clear it, and it comes back with a new id and deadline.
+- **The latest report.** Follow only the latest report. An older one loses the defects that were found
+  since, and reuses their ids.
 - **Short dropouts.** A dropout within `max_spacing_m` can still hide part of a longer defect, since
   one value on its track is then enough to clear it. So keep that field close to the real spacing.
 - **A file cut short.** The last row of the readings needs no line ending, so a file that's cut short
@@ -172,7 +175,9 @@ is overdue from the day after it. A survey may be dated on any day. Two kinds of
 - **Permanent gaps.** A defect that reaches into a permanent gap stays until that's measured by hand.
 - **A change of standard.** A carried defect keeps only its worst value. After the standard changes,
   another of its readings may have become the worst, and that isn't seen until the track is measured
-  again.
+  again. If an eased standard gets a survey refused for a carried defect, measure that defect's track,
+  or use the old standard until then.
+- **Closures spread.** A closure spreads over short pieces of sound track, as any other speed does.
 
 ## Using the library
 Add this folder to your project with `stet add DIR tram/trambands`. [trambands.stet](trambands.stet)
@@ -262,6 +267,7 @@ words, and src/proved.stet has the harm that's ruled out.
 - That a twist with neither end on a reading is held to its speed too.
 - The order of the unmeasured list, and that faults with the same gap share an entry.
 - Which repairs are overdue, the order of `continues` and `cleared`, and refusing a damaged report.
+- That every row of the readings is used or refused, and that a repeated option is refused.
 - That `weekends_off` changes nothing in a report but deadlines and which repairs are overdue.
 - That `clearance_at` is quick enough to ask all along a line with many zones, defects and gaps.
 
@@ -272,7 +278,8 @@ with the standard revised between some of them.
 
 A script runs a chain of surveys with up to a million readings. That many take about a second, or
 about 3 s and 850 MB if nearly all of them are bad. Following two million separate defects takes about
-5 s and 2.5 GB.
+5 s and 2.5 GB. Another script joins 20,000 defects into one, and checks that the text report stays
+under 4 MB.
 
 ## What's checked at run time
 The rules that a line and a standard have to meet, and the range of each number, are checked as
