@@ -67,15 +67,14 @@ fn defects_section(assessment: Assessment) -> Text {
     return section("Defects", headings + ["coincides with"], rows)
   }
 
-  var width = "continues".size
-  for row in rows {
-    list = row[row.size - 2]
-    if list.size <= max_aligned_list { width = max(width, list.size) }
+  headings += ["status", "first seen", "continues", "coincides with"]
+  sizes = rows.map(row => row[row.size - 2].size)
+  if sizes.any(size => size > max_aligned_list) {
+    width = max(sizes.filter(size => size <= max_aligned_list).max() else 0, "continues".size)
+    join_last_cells(edit headings, width)
+    for edit row in rows { join_last_cells(edit row, width) }
   }
 
-  headings += ["status", "first seen", "continues", "coincides with"]
-  join_last_cells(edit headings, width)
-  for edit row in rows { join_last_cells(edit row, width) }
   section("Defects", headings, rows)
 }
 
