@@ -91,7 +91,7 @@ test "a design that can't be built is refused" {
     (`"to_m":300.000`, `"to_m":0`, "must start before it ends"),
     (`"speed_kmh":50`, `"speed_kmh":0`, "above 0"),
   )
-  expect refusal<Line>(written.replace(right, wrong)).contains(reason)
+  expect refusal(() => json.decode_strict<Line>(written.replace(right, wrong))).contains(reason)
 }
 
 test "the line's very end has the design of the track before it" {
@@ -166,7 +166,8 @@ test "a curve is refused if the centre line or the named rail is tighter than th
   )
   written = json.encode(Line { ..line_with([curve]), versine_rail }).replace("1435.00", gauge)
   expect json.decode_strict<Line>(written.replace("25.000", enough)) succeeds
-  expect refusal<Line>(written.replace("25.000", too_tight)).contains(reason)
+  expect refusal(() => json.decode_strict<Line>(written.replace("25.000", too_tight)))
+    .contains(reason)
 }
 
 // A short chord on an inner rail can span many times its own length of centre line.

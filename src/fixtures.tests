@@ -1,9 +1,9 @@
-// Sample values that the tests share.
-import json { Json }
+// Sample values and helpers that the tests share.
 import time
 import ./defects { Defect }
 import ./design { Line }
 import ./findings { Finding }
+import ./following { History }
 import ./ids { DefectId }
 import ./previous { EarlierDefect, PreviousReport }
 import ./standard { Band, Fault, Grade, Limits, RepairDays, Standard, ZoneRules }
@@ -44,12 +44,6 @@ pub fn sample_standard() -> Standard {
 
 pub fn with_weekends_off(standard: Standard) -> Standard {
   Standard { ..standard, weekends_off: true }
-}
-
-// Returns why this JSON can't be read as a T.
-pub fn refusal<T: Json + Owned>(written: Str) -> Text {
-  _ = json.decode_strict<T>(written) catch e { return "{e}" }
-  panic("the JSON was accepted")
 }
 
 pub fn survey_date() -> time.Date { date("2027-01-05") }
@@ -98,7 +92,32 @@ pub fn report_of(take defects: List<EarlierDefect>) -> PreviousReport {
   PreviousReport(date("2027-01-01"), defects, id(20))
 }
 
-// Reads the ids that reports give defects, such as "D1" for the one at index 0.
-pub fn indexes_of(ids: [Text]) -> List<Size> {
-  ids.map(id => Size((id.strip_prefix("D")?.to_int() else panic("{id} isn't an id")) - 1))
+// Makes the history of a defect that continues those with these numbers, and is new if there are
+// none. It has no earlier deadline to keep.
+pub fn continuing(numbers: [Int]) -> History {
+  History {
+    status: if numbers.is_empty() { :new } else { :repeat },
+    first_seen: survey_date(),
+    continues: numbers.map(id),
+    earlier_deadline: none,
+  }
+}
+
+// Returns the indexes of the defects with these ids, or with these spellings of ids. It's only for
+// a first survey, which numbers its defects in order from D1.
+pub fn first_survey_indexes<T: Shown>(ids: [T]) -> List<Size> {
+  ids.map(id => Size(("{id}".strip_prefix("D")?.to_int() else panic("{id} isn't an id")) - 1))
+}
+
+// Returns the reason that `read` gives for refusing its input.
+pub fn refusal<T, E: Shown>(read: fn() -> T fails E) -> Text {
+  _ = read() catch e { return "{e}" }
+  panic("the input was accepted")
+}
+
+// Returns the rows of one of a text report's tables, without its headings.
+pub fn rows_under(title: Str, report: Str) -> List<Text> {
+  if report.contains("\n{title}: none\n") { return [] }
+  rest = report.cut_text("\n{title}\n").1 else panic("the report has no {title}")
+  rest.cut_text("\n\n").0.lines()[1..].map(row => "{row}")
 }

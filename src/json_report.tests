@@ -1,13 +1,11 @@
 import ./assessment { assess }
 import ./design { Curve, Line }
 import ./fixtures {
-  between, date, earlier_defect, id, report_of, perfect, perfect_readings, sample_standard,
-  straight_line, survey_date, survey_of,
+  between, date, earlier_defect, first_survey_indexes, id, refusal, report_of, perfect,
+  perfect_readings, sample_standard, straight_line, survey_date, survey_of,
 }
 import ./random_survey { random_survey }
 import ./survey { Survey }
-
-fn indexes_of(ids: [DefectId]) -> List<Size> { ids.map(each_id => Size(each_id.number - 1)) }
 
 // The report of one dip, which is a twist defect and a cant defect.
 fn report_of_dip() -> Text {
@@ -41,19 +39,23 @@ test "the JSON reads back as the assessment" (seed: u32) {
   expect report.unmeasured.map(entry => (between(entry.from_m, entry.to_m), entry.faults))
     == assessment.unmeasured.map(entry => (entry.stretch, entry.faults))
   expect report.zones.map(
-    entry => (between(entry.from_m, entry.to_m), entry.speed_kmh, indexes_of(entry.fix_to_lift))
+    entry => (
+      between(entry.from_m, entry.to_m),
+      entry.speed_kmh,
+      first_survey_indexes(entry.fix_to_lift),
+    )
   ) == assessment.zones.map(zone => (zone.stretch, zone.speed, zone.to_fix))
 
   expect report.defects.size == assessment.repairs.size
   for index, entry in report.defects {
     repair = assessment.repairs[index]
     defect = repair.defect
-    expect indexes_of([entry.id]) == [index] and entry.fault == defect.fault
+    expect first_survey_indexes([entry.id]) == [index] and entry.fault == defect.fault
     expect between(entry.from_m, entry.to_m) == defect.stretch
     expect entry.worst_mm == defect.worst.deviation and entry.worst_at_m == defect.worst.at
     expect entry.speed_kmh == defect.grade.speed
     expect entry.urgency == repair.urgency and entry.deadline == repair.deadline
-    expect indexes_of(entry.coincides_with) == repair.coincides_with
+    expect first_survey_indexes(entry.coincides_with) == repair.coincides_with
     match defect.worst.check {
       :twist(which) => expect entry.twist_length_m == standard.twist_lengths[which]
       else => expect entry.twist_length_m is none
@@ -90,11 +92,6 @@ test "the largest deviation that a report can have is read back" {
   expect read_report(written).defects[0].worst.abs() == 1_339_745_962.16
 }
 
-fn report_refusal(written: Str) -> Text {
-  _ = read_report(written) catch e { return "{e}" }
-  panic("the report was accepted")
-}
-
 test "a damaged report is refused with the reason" {
   (right, wrong, reason) = each(
     (`"id":"D2"`, `"id":"D1"`, "two defects have the id D1"),
@@ -108,12 +105,12 @@ test "a damaged report is refused with the reason" {
     (`"deadline":"2027-01-12",`, "", "deadline"),
     (`"is_passed"`, `"colour":1,"is_passed"`, "isn't allowed here"),
   )
-  expect report_refusal(report_of_dip().replace(right, wrong)).contains(reason)
+  expect refusal(() => read_report(report_of_dip().replace(right, wrong))).contains(reason)
 }
 
 test "an id has to be spelled as reports spell it" {
   wrong = each("", "D", "2", "d2", "D0", "D02", "D+2", "D-2", "D2 ", "D9223372036854775808")
-  expect report_refusal(report_of_dip().replace(`"id":"D2"`, "\"id\":\"{wrong}\""))
+  expect refusal(() => read_report(report_of_dip().replace(`"id":"D2"`, "\"id\":\"{wrong}\"")))
     == `"defects[1].id": must be an id, such as D1`
 }
 
@@ -153,7 +150,7 @@ test "a follow-up that has lost one of its own fields is refused" {
     `,"next_id":"D20"`,
     `,"cleared":[{"id":"D7","fault":"gauge","from_m":30.000,"to_m":32.000}]`,
   )
-  expect report_refusal(follow_up().replace(field, ""))
+  expect refusal(() => read_report(follow_up().replace(field, "")))
     == "must have all the fields that --previous adds, or none of them"
 }
 
@@ -169,6 +166,6 @@ test "the rules on ids and ends cover the cleared and continued defects too" {
     ),
     (`"to_m":32.000`, `"to_m":30`, `"cleared[0]": must start before it ends`),
   )
-  expect report_refusal(follow_up().replace(right, wrong)) == reason
+  expect refusal(() => read_report(follow_up().replace(right, wrong))) == reason
   expect read_report(follow_up().replace("D20", "D8")).next_id == id(8)
 }

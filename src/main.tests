@@ -1,5 +1,6 @@
 // These tests run the real main on a simulated machine.
 import server/scenarios { CommandResult, run_command, write_file }
+import ./fixtures { rows_under }
 import ./units { Metres }
 
 const example_line: Str = embed "../example/line.json"
@@ -23,12 +24,6 @@ fn with_example(scene: fn()) {
 
 fn refused(message: Str) -> CommandResult {
   CommandResult { exit_code: 2, stderr: "trambands: {message}\n" }
-}
-
-// Returns the rows of one of the report's tables, without its headings.
-fn rows_under(title: Str, result: CommandResult) -> List<Text> {
-  rest = result.stdout.cut_text("\n{title}\n").1 else panic("the report has no {title}")
-  rest.cut_text("\n\n").0.lines()[1..].map(row => "{row}")
 }
 
 const short_line = `{"from_m":0,"to_m":40,"speed_kmh":50,"gauge_mm":1435,"chord_m":10}`
@@ -74,7 +69,7 @@ test "readings that are exactly the shortest twist length apart show a twist" wi
     write_file("readings.csv", readings_of_step(2))
     result = run_command(command)
     expect result.exit_code == 1
-    expect rows_under("Defects", result)
+    expect rows_under("Defects", result.stdout)
       == ["D1  twist  18 to 24   +15 mm over 2 m from 20  10 km/h  urgent   2027-01-12"]
   })
 }
@@ -107,7 +102,7 @@ test "a perfect curve is passed on whichever rail is named" with scenarios {
 
 test "if no rail is named, the radius is the measured rail's" with scenarios {
   with_example(() => {
-    expect rows_under("Defects", run_on_curve("right", none, "490.73", "490.73"))
+    expect rows_under("Defects", run_on_curve("right", none, "490.73", "490.73").stdout)
       == ["D1  alignment  0 to 40    -14.37 mm at 0  30 km/h  priority  2027-02-02"]
   })
 }
@@ -116,9 +111,9 @@ test "a named rail that's out of line is restricted" with scenarios {
   with_example(() => {
     result = run_on_curve("right", "left", "490.73", "514")
     expect result.exit_code == 1
-    expect rows_under("Defects", result)
+    expect rows_under("Defects", result.stdout)
       == ["D1  alignment  18 to 22   +23.27 mm at 20  10 km/h  urgent   2027-01-12"]
-    expect rows_under("Restriction zones", result) == ["0 to 40    10 km/h  D1"]
+    expect rows_under("Restriction zones", result.stdout) == ["0 to 40    10 km/h  D1"]
   })
 }
 

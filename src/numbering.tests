@@ -1,14 +1,5 @@
-import ./fixtures { id, survey_date }
+import ./fixtures { continuing, id }
 import ./ids { OutOfIds }
-
-fn continuing(numbers: [Int]) -> History {
-  History {
-    status: if numbers.is_empty() { :new } else { :repeat },
-    first_seen: survey_date(),
-    continues: numbers.map(id),
-    earlier_deadline: none,
-  }
-}
 
 test "each defect takes its lowest free id, or else the next that was never used" {
   histories = [

@@ -1,5 +1,4 @@
-import ./fixtures { between, date, defect, id, sample_standard, survey_date }
-import ./following { History }
+import ./fixtures { between, continuing, date, defect, id, sample_standard, survey_date }
 import ./standard { Fault, Grade, RepairDays }
 import ./units { Position }
 
@@ -7,15 +6,11 @@ fn graded(fault: Fault, from: Position, to: Position, urgency: Urgency) -> Defec
   defect(fault, between(from, to), Grade { speed: 30, urgency })
 }
 
-fn no_history() -> History {
-  History { status: :new, first_seen: survey_date(), continues: [], earlier_deadline: none }
-}
-
 fn repairs_for(defects: [Defect]) -> List<Repair> {
   plan_repairs(
     defects.sorted_by(each_one => each_one.stretch.from),
     List.filled_by(defects.size, index => id(index + 1)),
-    defects.map(_ => no_history()),
+    defects.map(_ => continuing([])),
     sample_standard(),
     survey_date(),
   )
@@ -44,7 +39,7 @@ test "a deadline that no calendar holds is refused" {
   expect plan_repairs(
     [graded(:top, 0, 5, :routine)],
     [id(1)],
-    [no_history()],
+    [continuing([])],
     Standard { ..sample_standard(), repair_days: days },
     survey_date(),
   ) fails DeadlineTooLate {}

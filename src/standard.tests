@@ -31,7 +31,7 @@ test "tables that contradict themselves are refused" {
     (`[2.000,4.500]`, `[]`, "at least one twist length"),
     (`"urgent":7`, `"urgent":29`, "can't be given longer"),
   )
-  expect refusal<Standard>(written.replace(right, wrong)).contains(reason)
+  expect refusal(() => json.decode_strict<Standard>(written.replace(right, wrong))).contains(reason)
 }
 
 test "a deadline counts calendar days from the survey" {

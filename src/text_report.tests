@@ -1,7 +1,7 @@
 import ./assessment { assess }
 import ./fixtures {
-  between, canted, date, earlier_defect, id, indexes_of, perfect_readings, report_of,
-  sample_standard, straight_line, survey_of,
+  between, canted, date, earlier_defect, first_survey_indexes, id, perfect_readings, report_of,
+  rows_under, sample_standard, straight_line, survey_of,
 }
 import ./previous { EarlierDefect, PreviousReport }
 import ./random_survey { random_survey }
@@ -9,9 +9,8 @@ import ./survey { Survey }
 import ./units { Millimetres }
 
 // Returns the cells of each row under a title. Columns are at least two spaces apart.
-fn rows_under(title: Str, report: Str) -> List<List<Text>> {
-  rest = report.cut_text("\n{title}\n").1 else return []
-  rest.cut_text("\n\n").0.lines()[1..].map(row => items_in(row, "  "))
+fn cells_under(title: Str, report: Str) -> List<List<Text>> {
+  rows_under(title, report).map(row => items_in(row, "  "))
 }
 
 fn items_in(text: Str, separator: Str) -> List<Text> {
@@ -42,24 +41,24 @@ test "the report reads back as the assessment" (seed: u32) {
   expect numbers_in(report.lines()[0]) == [F64(line.from), F64(line.to), F64(line.speed)]
   expect numbers_in(report.lines()[1]) == [F64(passed), F64(line.to - line.from)]
 
-  expect rows_under("Restriction zones", report)
-      .map(row => (stretch_in(row[0]), speed_in(row[1]), indexes_of(items_in(row[2], ","))))
-    == assessment.zones.map(zone => (zone.stretch, some(Int(zone.speed)), zone.to_fix))
-  expect rows_under("Unmeasured track", report)
+  expect cells_under("Restriction zones", report).map(
+    row => (stretch_in(row[0]), speed_in(row[1]), first_survey_indexes(items_in(row[2], ",")))
+  ) == assessment.zones.map(zone => (zone.stretch, some(Int(zone.speed)), zone.to_fix))
+  expect cells_under("Unmeasured track", report)
       .map(row => (stretch_in(row[0]), items_in(row[1], ",")))
     == assessment.unmeasured.map(
       entry => (entry.stretch, entry.faults.map(fault => Text(fault.name)))
     )
 
-  rows = rows_under("Defects", report)
+  rows = cells_under("Defects", report)
   expect rows.size == assessment.repairs.size
   for index, row in rows {
     repair = assessment.repairs[index]
     defect = repair.defect
-    expect indexes_of(row[..1]) == [index] and row[1] == defect.fault.name
+    expect first_survey_indexes(row[..1]) == [index] and row[1] == defect.fault.name
     expect stretch_in(row[2]) == defect.stretch and speed_in(row[4]) == defect.grade.speed
     expect row[5] == repair.urgency.name and date(row[6]) == repair.deadline
-    expect indexes_of(items_in(row[7..].join(""), ",")) == repair.coincides_with
+    expect first_survey_indexes(items_in(row[7..].join(""), ",")) == repair.coincides_with
 
     var worst: List<F64> = [F64(defect.worst.deviation), F64(defect.worst.at)]
     if defect.worst.check is :twist(which) { worst.insert(1, F64(standard.twist_lengths[which])) }
@@ -89,13 +88,13 @@ fn follow_up_on(day: Str) -> Text {
 test "a follow-up shows each defect's history and what's cleared, and marks and counts late repairs" {
   report = follow_up_on("2027-01-30")
   expect report.lines()[2..4] == ["2 repairs overdue", "Follows the survey of 2027-01-01"]
-  expect rows_under("Defects", report).map(row => row[..1] + row[6..]) == [
+  expect cells_under("Defects", report).map(row => row[..1] + row[6..]) == [
     ["D20", "2027-04-30", "new", "2027-01-30", "none"],
     ["D9", "2027-01-29 OVERDUE", "repeat", "2027-01-01", "D9, D10"],
     ["D2", "2027-01-29 OVERDUE", "carried", "2027-01-01", "D2"],
   ]
-  expect rows_under("Cleared defects", report) == [["D7", "gauge", "30 to 32.5"]]
-  expect rows_under("Restriction zones", report) == [["35 to 50", "30 km/h", "D2"]]
+  expect cells_under("Cleared defects", report) == [["D7", "gauge", "30 to 32.5"]]
+  expect cells_under("Restriction zones", report) == [["35 to 50", "30 km/h", "D2"]]
 }
 
 test "nothing is overdue on the day of its deadline" {
