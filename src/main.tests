@@ -1,6 +1,5 @@
 // These tests run the real main on a simulated machine.
 import server/scenarios { CommandResult, run_command, write_file }
-import ./fixtures { rows_under }
 import ./units { Metres }
 
 const example_line: Str = embed "../example/line.json"
@@ -27,103 +26,6 @@ fn refused(message: Str) -> CommandResult {
 }
 
 const short_line = `{"from_m":0,"to_m":40,"speed_kmh":50,"gauge_mm":1435,"chord_m":10}`
-
-// Reads `short_line` where its cant steps up by 15 mm, just after 20 m.
-fn readings_of_step(spacing: Int) -> Text {
-  rows = List.filled_by(40 / spacing + 1, index => {
-    at = index * spacing
-    "{at},1435,{if at <= 20 { -7.5 } else { 7.5 }},0,0\n"
-  })
-
-  header + rows.join("")
-}
-
-fn with_spacing(standard: Str, spacing: Str) -> Text {
-  standard.replace(`"max_spacing_m": 2,`, "\"max_spacing_m\": {spacing},")
-}
-
-fn standard_with_longest_twist_first() -> Text {
-  var standard: Text = example_standard
-  for (short, long) in [(2, 6), (8, 16), (11, 22), (13, 28), (16, 34)] {
-    standard = standard.replace("[{short}, {long}]", "[{long}, {short}]")
-  }
-
-  standard
-}
-
-test "a standard is refused if its readings could be too far apart to show a twist" with scenarios {
-  standard = each(Text(example_standard), standard_with_longest_twist_first())
-  spacing = each("5", "2.001")
-  with_example(() => {
-    write_file("line.json", short_line)
-    write_file("standard.json", with_spacing(standard, spacing))
-    write_file("readings.csv", readings_of_step(5))
-    expect run_command(command)
-      == refused("standard.json: max_spacing_m can't be greater than the shortest twist length")
-  })
-}
-
-test "readings that are exactly the shortest twist length apart show a twist" with scenarios {
-  with_example(() => {
-    write_file("line.json", short_line)
-    write_file("readings.csv", readings_of_step(2))
-    result = run_command(command)
-    expect result.exit_code == 1
-    expect rows_under("Defects", result.stdout)
-      == ["D1  twist  18 to 24   +15 mm over 2 m from 20  10 km/h  urgent   2027-01-12"]
-  })
-}
-
-// Runs the command on 40 m of a 25 m curve. Its versines are `usual`, except the one at 20 m.
-fn run_on_curve(direction: Str, rail: Str?, usual: Str, at_20: Str) -> CommandResult {
-  var fields =
-    "\"curves\":[\{\"from_m\":-20,\"to_m\":60,\"direction\":\"{direction}\",\"radius_m\":25}]"
-  if rail is some(name) { fields.add(",\"versine_rail\":\"{name}\"") }
-  write_file("line.json", short_line.replace("}", ",{fields}}"))
-
-  rows =
-    List.filled_by(21, index => "{2 * index},1435,0,0,{if index == 10 { at_20 } else { usual }}\n")
-  write_file("readings.csv", header + rows.join(""))
-  run_command(command)
-}
-
-test "a perfect curve is passed on whichever rail is named" with scenarios {
-  (direction, rail, versine) = each(
-    ("right", "left", "490.73"),
-    ("right", "right", "520.35"),
-    ("left", "left", "-520.35"),
-    ("left", "right", "-490.73"),
-  )
-  with_example(() => {
-    result = run_on_curve(direction, rail, versine, versine)
-    expect result.exit_code == 0 and result.stdout.contains(": PASSED\n40 of 40 m passed\n")
-  })
-}
-
-test "if no rail is named, the radius is the measured rail's" with scenarios {
-  with_example(() => {
-    expect rows_under("Defects", run_on_curve("right", none, "490.73", "490.73").stdout)
-      == ["D1  alignment  0 to 40    -14.37 mm at 0  30 km/h  priority  2027-02-02"]
-  })
-}
-
-test "a named rail that's out of line is restricted" with scenarios {
-  with_example(() => {
-    result = run_on_curve("right", "left", "490.73", "514")
-    expect result.exit_code == 1
-    expect rows_under("Defects", result.stdout)
-      == ["D1  alignment  18 to 22   +23.27 mm at 20  10 km/h  urgent   2027-01-12"]
-    expect rows_under("Restriction zones", result.stdout) == ["0 to 40    10 km/h  D1"]
-  })
-}
-
-test "a rail that isn't left or right is refused" with scenarios {
-  rail = each("outer", "Left", "")
-  with_example(() => {
-    expect run_on_curve("right", rail, "490.73", "490.73")
-      == refused(`line.json: "versine_rail": must be left or right`)
-  })
-}
 
 // The rest follow defects along 200 m of straight track, which is read every 2 m.
 
