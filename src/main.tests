@@ -1,5 +1,6 @@
 // These tests run the real main on a simulated machine.
 import server/scenarios { CommandResult, run_command, write_file }
+import ./command/listing { cleared_in, defects_in, histories_in, listed, zones_in }
 import ./units { Metres }
 
 const example_line: Str = embed "../example/line.json"
@@ -59,77 +60,6 @@ fn with_report_a(scene: fn(CommandResult)) {
   })
 }
 
-// Returns some fields of each entry in one of a JSON report's lists, without quotes or years.
-fn listed(result: CommandResult, list: Str, fields: Str) -> List<Text> {
-  {
-    json.parse(result.stdout).at(list).items().map(entry => {
-      values = fields.words().map(field => entry.at(field).json()).join(" ")
-      values.replace(`"`, "").replace("2027-", "").replace(".000", "").replace(".00", "")
-    })
-  } catch e {
-    panic("the report can't be read: {e}")
-  }
-}
-
-fn defects_in(result: CommandResult) -> List<Text> {
-  listed(result, "defects", "id fault status from_m to_m speed_kmh urgency deadline")
-}
-
-fn histories_in(result: CommandResult) -> List<Text> {
-  listed(result, "defects", "continues first_seen is_overdue")
-}
-
-fn zones_in(result: CommandResult) -> List<Text> {
-  listed(result, "zones", "from_m to_m speed_kmh fix_to_lift")
-}
-
-fn cleared_in(result: CommandResult) -> List<Text> {
-  listed(result, "cleared", "id fault from_m to_m")
-}
-
-test "an unrepaired defect keeps its id and deadline, and becomes overdue" with scenarios {
-  with_report_a(a => {
-    readings = readings_with([gauge_at(100, "1453"), top_at(20, "12")])
-    due = survey_on("02-02", readings, a)
-    expect defects_in(due)
-      == ["D2 top new 18 22 50 routine 05-03", "D1 gauge repeat 98 102 30 priority 02-02"]
-    expect histories_in(due) == ["[] 02-02 false", "[D1] 01-05 false"]
-    expect zones_in(due) == ["85 115 30 [D1]"] and due.stdout.contains(`"next_id":"D3"`)
-
-    late = survey_on("02-03", readings, due)
-    expect defects_in(late)
-      == ["D2 top repeat 18 22 50 routine 05-03", "D1 gauge repeat 98 102 30 priority 02-02"]
-    expect histories_in(late) == ["[D2] 02-02 false", "[D1] 01-05 true"]
-  })
-}
-
-test "a defect may get worse or better, but one that only touches it is another" with scenarios {
-  with_report_a(a => {
-    worse = survey_on("01-10", readings_with([gauge_at(102, "1460")]), a)
-    expect defects_in(worse) == ["D1 gauge repeat 100 104 10 urgent 01-17"]
-
-    better = survey_on("01-10", readings_with([gauge_at(100, "1447")]), a)
-    expect defects_in(better) == ["D1 gauge repeat 98 102 50 routine 02-02"]
-    expect zones_in(better).is_empty()
-
-    beside = survey_on("01-10", readings_with([gauge_at(104, "1453")]), a)
-    expect defects_in(beside) == ["D2 gauge new 102 106 30 priority 02-07"]
-    expect cleared_in(beside) == ["D1 gauge 98 102"]
-  })
-}
-
-test "a repaired defect is listed as cleared once, and its id isn't used again" with scenarios {
-  with_report_a(a => {
-    sound = survey_on("01-05", readings_with([]), a)
-    expect sound.exit_code == 0 and sound.stdout.contains(`"is_passed":true`)
-    expect cleared_in(sound) == ["D1 gauge 98 102"] and sound.stdout.contains(`"next_id":"D2"`)
-
-    again = survey_on("03-01", readings_with([gauge_at(100, "1453")]), sound)
-    expect defects_in(again) == ["D2 gauge new 98 102 30 priority 03-29"]
-    expect histories_in(again) == ["[] 03-01 false"] and cleared_in(again).is_empty()
-  })
-}
-
 test "a defect is carried while any of its track is unmeasured for its fault" with scenarios {
   with_report_a(a => {
     blank = survey_on("02-01", readings_with([gauge_at(102, "")]), a)
@@ -171,26 +101,6 @@ test "a carried defect coincides with others, but goes up only one step" with sc
   })
 }
 
-test "defects that join and split keep their earliest dates" with scenarios {
-  with_report_a(a => {
-    two = survey_on("01-10", readings_with([gauge_at(92, "1460"), gauge_at(100, "1453")]), a)
-    expect defects_in(two)
-      == ["D2 gauge new 90 94 10 urgent 01-17", "D1 gauge repeat 98 102 30 priority 02-02"]
-    expect zones_in(two) == ["75 115 10 [D2,D1]"]
-
-    joined =
-      survey_on("01-12", readings_with([92, 94, 96, 98, 100].map(at => gauge_at(at, "1447"))), two)
-    expect defects_in(joined) == ["D1 gauge repeat 90 102 50 routine 01-17"]
-    expect histories_in(joined) == ["[D1,D2] 01-05 false"] and cleared_in(joined).is_empty()
-
-    split = survey_on("01-14", readings_with([gauge_at(92, "1447"), gauge_at(100, "1447")]), joined)
-    expect defects_in(split)
-      == ["D1 gauge repeat 90 94 50 routine 01-17", "D3 gauge repeat 98 102 50 routine 01-17"]
-    expect histories_in(split) == ["[D1] 01-05 false", "[D1] 01-05 false"]
-    expect split.stdout.contains(`"next_id":"D4"`)
-  })
-}
-
 test "a twist is carried only by a standard that has its length" with scenarios {
   with_report_a(_ => {
     step =
@@ -210,11 +120,8 @@ test "a twist is carried only by a standard that has its length" with scenarios 
   })
 }
 
-test "a previous report that doesn't fit today's survey is refused" with scenarios {
-  with_report_a(a => {
-    expect survey_on("01-04", readings_with([]), a)
-      == refused("the previous report is dated 2027-01-05, which is after this survey")
-
+test "a defect that has to be carried is refused if the standard now tolerates it" with scenarios {
+  with_report_a(_ => {
     mild = survey_on("01-05", readings_with([gauge_at(100, "1447")]), none)
     write_file(
       "standard.json",
@@ -223,26 +130,6 @@ test "a previous report that doesn't fit today's survey is refused" with scenari
     expect survey_on("01-10", readings_with([], 40), mild) == refused(
       "the previous report's D1 has to be carried, but it's within the standard's tolerances"
     )
-
-    write_file("line.json", short_line.replace("40", "100"))
-    expect survey_on("01-10", readings_with([], 100), a)
-      == refused("the previous report's D1 isn't wholly on the line")
-  })
-}
-
-test "a file that isn't a sound report is refused" with scenarios {
-  with_report_a(a => {
-    readings = readings_with([gauge_at(100, "1453"), top_at(20, "12")])
-    report = survey_on("02-02", readings, a).stdout
-    damaged: List<(Text, Text)> = [
-      (`{}`, `"date": is needed`),
-      (report.replace(`"D2"`, `"D1"`), "two defects have the id D1"),
-      (report.replace(`"D3"`, `"D2"`), "next_id is D2, which isn't above D2"),
-    ]
-    for (stdout, reason) in damaged {
-      expect survey_on("02-03", readings, CommandResult { stdout })
-        == refused("previous.json isn't a usable JSON report: {reason}")
-    }
   })
 }
 

@@ -20,6 +20,9 @@ pub data Scene {
 
 pub fn example() -> Scene { Scene { line: example_line, readings: example_readings } }
 
+// Its one defect is wide gauge from 98 to 102 m, which allows 30 km/h and is due on 02-02.
+pub fn wide_gauge() -> Scene { Scene { readings: readings_with([gauge_at(100, "1453")]) } }
+
 pub fn Scene.text(self) -> CommandResult { @run(@arguments()) }
 
 pub fn Scene.json(self) -> CommandResult { @run("{@arguments()} --json") }
