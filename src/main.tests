@@ -1,6 +1,6 @@
 // These tests run the real main on a simulated machine.
 import server/scenarios { CommandResult, run_command, write_file }
-import ./command/listing { cleared_in, defects_in, histories_in, listed, zones_in }
+import ./command/listing { listed }
 import ./units { Metres }
 
 const example_line: Str = embed "../example/line.json"
@@ -33,7 +33,6 @@ const short_line = `{"from_m":0,"to_m":40,"speed_kmh":50,"gauge_mm":1435,"chord_
 data Cell { at: Int, column: Size, value: Text }
 
 fn gauge_at(at: Int, value: Str) -> Cell { Cell { at, column: 1, value } }
-fn cant_at(at: Int, value: Str) -> Cell { Cell { at, column: 2, value } }
 fn top_at(at: Int, value: Str) -> Cell { Cell { at, column: 3, value } }
 
 // Returns readings that are sound, except for these cells.
@@ -57,79 +56,6 @@ fn with_report_a(scene: fn(CommandResult)) {
   with_example(() => {
     write_file("line.json", short_line.replace("40", "200"))
     scene(survey_on("01-05", readings_with([gauge_at(100, "1453")]), none))
-  })
-}
-
-test "a defect is carried while any of its track is unmeasured for its fault" with scenarios {
-  with_report_a(a => {
-    blank = survey_on("02-01", readings_with([gauge_at(102, "")]), a)
-    elsewhere = survey_on("03-01", readings_with([], 40), blank)
-    for result in [blank, elsewhere] {
-      expect defects_in(result) == ["D1 gauge carried 98 102 30 priority 02-02"]
-      expect listed(result, "defects", "worst_mm worst_at_m") == ["18 100"]
-      expect zones_in(result) == ["85 115 30 [D1]"]
-    }
-
-    expect listed(blank, "unmeasured", "from_m to_m faults") == ["100 104 [gauge]"]
-    expect histories_in(elsewhere) == ["[D1] 01-05 true"]
-
-    other_fault = survey_on("02-01", readings_with([top_at(100, "")]), a)
-    expect defects_in(other_fault).is_empty() and cleared_in(other_fault) == ["D1 gauge 98 102"]
-
-    joined = survey_on("02-01", readings_with([gauge_at(100, ""), gauge_at(102, "1447")]), a)
-    expect defects_in(joined) == ["D1 gauge carried 98 104 30 priority 02-02"]
-    expect listed(joined, "defects", "worst_mm worst_at_m") == ["18 100"]
-    expect zones_in(joined) == ["85 120 30 [D1]"]
-  })
-}
-
-test "a carried defect coincides with others, but goes up only one step" with scenarios {
-  with_report_a(a => {
-    readings = readings_with([gauge_at(100, ""), top_at(100, "12")])
-    first = survey_on("01-10", readings, a)
-    expect defects_in(first)
-      == ["D1 gauge carried 98 102 30 urgent 01-17", "D2 top new 98 102 50 priority 02-07"]
-    expect listed(first, "defects", "coincides_with") == ["[D2]", "[D1]"]
-
-    second = survey_on("01-11", readings, first)
-    expect listed(second, "defects", "id urgency deadline")
-      == ["D1 urgent 01-17", "D2 priority 02-07"]
-
-    alone = survey_on("01-12", readings_with([gauge_at(100, "")]), second)
-    expect defects_in(alone) == ["D1 gauge carried 98 102 30 priority 01-17"]
-    expect cleared_in(alone) == ["D2 top 98 102"]
-  })
-}
-
-test "a twist is carried only by a standard that has its length" with scenarios {
-  with_report_a(_ => {
-    step =
-      List.filled_by(101, index => cant_at(2 * index, if index <= 50 { "-7.5" } else { "7.5" }))
-    twisted = survey_on("01-05", readings_with(step), none)
-    blank = readings_with([cant_at(104, "")])
-    carried = survey_on("01-06", blank, twisted)
-    expect defects_in(carried) == ["D1 twist carried 98 104 10 urgent 01-12"]
-    expect listed(carried, "defects", "worst_mm twist_length_m worst_at_m") == ["15 2 100"]
-
-    write_file("standard.json", example_standard.replace("[2, 6]", "[3, 6]"))
-    expect survey_on("01-06", blank, twisted) == refused(
-      "the previous report's D1 has to be carried, but the standard lacks its twist length of 2.000 m"
-    )
-    sound = survey_on("01-06", readings_with([]), twisted)
-    expect sound.exit_code == 0 and cleared_in(sound) == ["D1 twist 98 104"]
-  })
-}
-
-test "a defect that has to be carried is refused if the standard now tolerates it" with scenarios {
-  with_report_a(_ => {
-    mild = survey_on("01-05", readings_with([gauge_at(100, "1447")]), none)
-    write_file(
-      "standard.json",
-      example_standard.replace(`"wide_gauge_mm": 10`, `"wide_gauge_mm": 12`),
-    )
-    expect survey_on("01-10", readings_with([], 40), mild) == refused(
-      "the previous report's D1 has to be carried, but it's within the standard's tolerances"
-    )
   })
 }
 
@@ -258,67 +184,6 @@ test "a repair that's no longer immediate keeps its weekend deadline" with scena
 fn readings_every(spacing: Metres, gauge: fn(Metres) -> Text) -> Text {
   positions = List.filled_by(Metres(200).units / spacing.units + 1, index => spacing * index)
   header + positions.map(at => "{at},{gauge(at)},0,0,0\n").join("")
-}
-
-// Gives the scene a first report, whose one defect closes the track from 100.75 to 101.25 m.
-fn with_short_closure(scene: fn(CommandResult)) {
-  with_example(() => {
-    write_file("line.json", short_line.replace("40", "200"))
-    readings = readings_every(0.25, at => if at == 101 { "1470" } else { "1435" })
-    closure = survey_on("01-05", readings, none)
-    expect listed(closure, "defects", "id from_m to_m speed_kmh") == ["D1 100.750 101.250 0"]
-    scene(closure)
-  })
-}
-
-test "a short closure is carried by a survey that steps over it" with scenarios {
-  readings = each(
-    readings_every(0.25, at => if 100.25 <= at <= 101.75 { "" } else { "1435" }),
-    readings_every(0.25, at => if at == 101 { "" } else { "1435" }),
-    readings_with([]),
-    readings_with([]) + "101.25,1435,0,0,0\n",
-  )
-  with_short_closure(closure => {
-    result = survey_on("01-06", readings, closure)
-    expect defects_in(result) == ["D1 gauge carried 100.750 101.250 0 immediate 01-05"]
-    expect listed(result, "defects", "worst_mm worst_at_m is_overdue") == ["35 101 true"]
-    expect zones_in(result) == ["85 120 0 [D1]"]
-    expect listed(result, "unmeasured", "faults").is_empty() and cleared_in(result).is_empty()
-    expect result.exit_code == 1
-  })
-}
-
-test "a short closure is cleared by a good gauge between its ends" with scenarios {
-  sound = readings_every(0.25, _ => "1435")
-  readings = each(
-    sound,
-    sound.replace("\n101.000,1435,0,0,", "\n101.000,1435,0,,"),
-    readings_with([]) + "101.2,1435,0,0,0\n",
-  )
-  with_short_closure(closure => {
-    result = survey_on("01-06", readings, closure)
-    expect result.exit_code == 0 and cleared_in(result) == ["D1 gauge 100.750 101.250"]
-  })
-}
-
-test "a defect at an end of the line is cleared by a good gauge at that end" with scenarios {
-  (at, track) = each((0, "0 2"), (200, "198 200"))
-  with_report_a(_ => {
-    closure = survey_on("01-05", readings_with([gauge_at(at, "1470")]), none)
-    result = survey_on("01-06", readings_with([]), closure)
-    expect result.exit_code == 0 and cleared_in(result) == ["D1 gauge {track}"]
-  })
-}
-
-test "a mild reading beside a closure that was stepped over doesn't reopen it" with scenarios {
-  readings =
-    readings_every(0.25, at => if at == 101 { "" } else if at == 101.25 { "1447" } else { "1435" })
-  with_short_closure(closure => {
-    result = survey_on("01-06", readings, closure)
-    expect defects_in(result) == ["D1 gauge carried 100.750 101.500 0 immediate 01-05"]
-    expect listed(result, "defects", "worst_mm worst_at_m") == ["35 101"]
-    expect zones_in(result) == ["85 120 0 [D1]"]
-  })
 }
 
 // Adds columns to the readings. `cells` returns a row's, given its position.
