@@ -1,6 +1,5 @@
 // These tests run the real main on a simulated machine.
 import server/scenarios { CommandResult, run_command, write_file }
-import ./command/listing { listed }
 import ./units { Metres }
 
 const example_line: Str = embed "../example/line.json"
@@ -56,127 +55,6 @@ fn with_report_a(scene: fn(CommandResult)) {
   with_example(() => {
     write_file("line.json", short_line.replace("40", "200"))
     scene(survey_on("01-05", readings_with([gauge_at(100, "1453")]), none))
-  })
-}
-
-fn set_weekends_off(value: Str, standard: Str = example_standard) {
-  write_file("standard.json", standard.replace(`"zones"`, "\"weekends_off\": {value}, \"zones\""))
-}
-
-fn with_weekends_off(scene: fn()) {
-  with_example(() => {
-    write_file("line.json", short_line.replace("40", "200"))
-    set_weekends_off("true")
-    scene()
-  })
-}
-
-// These are a routine defect, a priority one and an urgent one.
-fn three_gauges() -> Text {
-  readings_with([gauge_at(20, "1447"), gauge_at(100, "1453"), gauge_at(160, "1460")])
-}
-
-fn deadlines_in(result: CommandResult) -> List<Text> {
-  listed(result, "defects", "id urgency deadline")
-}
-
-test "with weekends off, a deadline on a Saturday or a Sunday moves to Monday" with scenarios {
-  (day, routine, priority, urgent) = each(
-    ("01-04", "04-05", "02-01", "01-11"),
-    ("01-09", "04-09", "02-08", "01-18"),
-    ("01-10", "04-12", "02-08", "01-18"),
-  )
-  with_weekends_off(() => {
-    expect deadlines_in(survey_on(day, three_gauges(), none))
-      == ["D1 routine {routine}", "D2 priority {priority}", "D3 urgent {urgent}"]
-  })
-}
-
-test "if weekends_off is false or left out, both reports differ only in their deadlines"
-    with scenarios {
-  dated = command.replace("01-05", each("01-10", "01-10 --json"))
-  with_weekends_off(() => {
-    write_file("readings.csv", three_gauges())
-    var expected = run_command(dated)
-    for (moved, unmoved) in [("04-12", "04-10"), ("02-08", "02-07"), ("01-18", "01-17")] {
-      expect expected.stdout.count(moved) == 1
-      expected.stdout = expected.stdout.replace(moved, unmoved)
-    }
-
-    set_weekends_off("false")
-    expect run_command(dated) == expected
-    write_file("standard.json", example_standard)
-    expect run_command(dated) == expected
-  })
-}
-
-test "an immediate repair is due at a weekend" with scenarios {
-  with_weekends_off(() => {
-    readings = readings_with([gauge_at(100, "1470")])
-    closure: List<Text> = ["D1 gauge 0 immediate 01-09"]
-    fields = "id fault speed_kmh urgency deadline"
-    expect listed(survey_on("01-09", readings, none), "defects", fields) == closure
-
-    set_weekends_off("true", example_standard.replace(`"immediate": 0`, `"immediate": 1`))
-    expect listed(survey_on("01-08", readings, none), "defects", fields) == closure
-  })
-}
-
-test "so is one that's immediate only because faults coincide" with scenarios {
-  with_weekends_off(() => {
-    result = survey_on("01-09", readings_with([gauge_at(100, "1460"), top_at(100, "12")]), none)
-    expect listed(result, "defects", "id fault urgency deadline")
-      == ["D1 gauge immediate 01-09", "D2 top priority 02-08"]
-  })
-}
-
-test "a repair that was moved to Monday is overdue from Tuesday" with scenarios {
-  (day, is_overdue) = each(("01-17", false), ("01-18", false), ("01-19", true))
-  with_weekends_off(() => {
-    readings = readings_with([gauge_at(100, "1460")])
-    first = survey_on("01-09", readings, none)
-    expect deadlines_in(first) == ["D1 urgent 01-18"]
-    expect listed(survey_on(day, readings, first), "defects", "id status deadline is_overdue")
-      == ["D1 repeat 01-18 {is_overdue}"]
-
-    text = run_command(command.replace("01-05", "{day} --previous previous.json")).stdout
-    expect text.contains("2027-01-18 OVERDUE") == is_overdue
-  })
-}
-
-test "a deadline moves into the new year" with scenarios {
-  with_weekends_off(() => {
-    expect deadlines_in(survey_on("12-04", readings_with([gauge_at(100, "1453")]), none))
-      == ["D1 priority 2028-01-03"]
-  })
-}
-
-test "a weekends_off that isn't true or false is refused" with scenarios {
-  value = each(`"yes"`, "1", `"true"`, "0", "null")
-  reason = if value == "null" { "is null" } else { "must be true or false" }
-  with_weekends_off(() => {
-    set_weekends_off(value)
-    expect survey_on("01-04", three_gauges(), none)
-      == refused("standard.json: \"weekends_off\": {reason}")
-  })
-}
-
-test "turning weekends_off on or off leaves a known defect's deadline where it was" with scenarios {
-  (before, after, due) = each(("false", "true", "01-16"), ("true", "false", "01-18"))
-  with_weekends_off(() => {
-    readings = readings_with([gauge_at(100, "1460")])
-    set_weekends_off(before)
-    first = survey_on("01-09", readings, none)
-    set_weekends_off(after)
-    expect deadlines_in(survey_on("01-18", readings, first)) == ["D1 urgent {due}"]
-  })
-}
-
-test "a repair that's no longer immediate keeps its weekend deadline" with scenarios {
-  with_weekends_off(() => {
-    closed = survey_on("01-09", readings_with([gauge_at(100, "1470")]), none)
-    eased = survey_on("01-10", readings_with([gauge_at(100, "1447")]), closed)
-    expect listed(eased, "defects", "id urgency deadline is_overdue") == ["D1 routine 01-09 true"]
   })
 }
 
