@@ -16,6 +16,7 @@ pub data Scene {
   readings: Text = readings_with([]),
   day: Text = "01-05",              // The year is 2027.
   previous: CommandResult? = none,  // The run whose report is followed.
+  other_files: List<(Text, Text)> = [],
 }
 
 pub fn example() -> Scene { Scene { line: example_line, readings: example_readings } }
@@ -40,6 +41,7 @@ pub fn Scene.run(self, arguments: Str) -> CommandResult {
     write_file("standard.json", @standard)
     write_file("readings.csv", @readings)
     if @previous is some(earlier) { write_file("previous.json", earlier.stdout) }
+    for (name, contents) in @other_files { write_file(name, contents) }
     result = run_command(arguments)
   })
 
