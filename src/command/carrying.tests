@@ -2,7 +2,7 @@
 import server/scenarios
 import ./listing { cleared_in, defects_in, histories_in, listed, zones_in }
 import ./scene {
-  Scene, cant_at, example_standard, gauge_at, readings_with, refused, top_at, wide_gauge,
+  Scene, cant_at, example_standard, gauge_at, header, readings_with, refused, top_at, wide_gauge,
 }
 
 test "a defect is carried while any of its track is unmeasured for its fault" with scenarios {
@@ -68,4 +68,27 @@ test "a defect that has to be carried is refused if the standard now tolerates i
     == refused(
       "the previous report's D1 has to be carried, but it's within the standard's tolerances"
     )
+}
+
+test "a carried defect keeps only its worst value, though another would now be worse"
+    with scenarios {
+  fields = "id from_m to_m worst_mm worst_at_m speed_kmh urgency deadline"
+  readings = readings_with([gauge_at(100, "1447"), gauge_at(102, "1429")])
+  previous = Scene { readings }.json()
+  expect listed(previous, "defects", fields) == ["D1 98 104 12 100 50 routine 04-05"]
+
+  var standard: Text = example_standard
+  for limit in [6, 8, 10] {
+    standard = standard.replace("\"tight_gauge_mm\": {limit},", `"tight_gauge_mm": 4,`)
+  }
+
+  carried = Scene { standard, day: "01-06", readings: header, previous }.json()
+  expect listed(carried, "defects", "{fields} status")
+    == ["D1 98 104 12 100 50 routine 04-05 carried"]
+  expect zones_in(carried).is_empty()
+
+  measured = Scene { standard, day: "01-06", readings, previous }.json()
+  expect listed(measured, "defects", "{fields} status")
+    == ["D1 98 104 -6 102 0 immediate 01-06 repeat"]
+  expect zones_in(measured) == ["85 120 0 [D1]"]
 }

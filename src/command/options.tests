@@ -1,6 +1,6 @@
 // Options that are given more than once.
 import server/scenarios
-import ./scene { Scene, gauge_at, header, readings_with, refused }
+import ./scene { Scene, gauge_at, header, readings_with, refused, wide_gauge }
 
 test "a second previous report is refused, and doesn't replace the first" with scenarios {
   second = each("--previous far.json", "--previous=far.json", "--previous previous.json")
@@ -27,4 +27,10 @@ test "a date, a line, a standard or readings can't be given twice, even if they'
   )
   scene = Scene {}
   expect scene.run("{scene.arguments()} {again}") == refused("{message} (see --help)")
+}
+
+test "a repeated --json gives the same report and exit code as one" with scenarios {
+  (scene, exit_code) = each((Scene {}, 0), (wide_gauge(), 1))
+  once = scene.json()
+  expect once.exit_code == exit_code and scene.run("{scene.arguments()} --json --json") == once
 }

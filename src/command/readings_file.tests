@@ -1,6 +1,7 @@
-// Quotes, line endings and extra columns in the file of readings.
+// Quotes, extra columns and the ends of rows in the file of readings.
 import server/scenarios
 import /src/units { Metres }
+import ./listing { listed, zones_in }
 import ./scene { Scene, gauge_at, header, readings_with, refused, wide_gauge }
 
 // Adds columns to the readings. `cells` returns a row's, given its position.
@@ -43,4 +44,21 @@ test "two columns that are ignored may share a name, and change neither report" 
 test "a second gauge_mm column is refused" with scenarios {
   expect Scene { readings: with_columns(readings_with([]), "gauge_mm", _ => "1470") }.json()
     == refused("readings.csv: two columns have the same name, on line 1")
+}
+
+test "a file that's cut short is read as far as it goes, unless a whole cell is lost"
+    with scenarios {
+  all_but_last = readings_with([], to: 198)
+  whole = Scene { readings: all_but_last + "200,1435,0,0,35\n" }.json()
+  expect listed(whole, "defects", "id fault from_m to_m speed_kmh") == ["D1 alignment 198 200 0"]
+  expect zones_in(whole) == ["170 200 0 [D1]"]
+
+  expect Scene { readings: all_but_last + "200,1435,0,0,3" }.json().exit_code == 0
+
+  blank = Scene { readings: all_but_last + "200,1435,0,0," }.json()
+  expect blank.exit_code == 1 and listed(blank, "defects", "id").is_empty()
+  expect listed(blank, "unmeasured", "from_m to_m faults") == ["198 200 [alignment]"]
+
+  expect Scene { readings: all_but_last + "200,1435,0,0" }.json()
+    == refused("readings.csv: a row has a different number of cells than the header, on line 102")
 }
