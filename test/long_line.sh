@@ -1,25 +1,12 @@
 #!/bin/sh
 # Runs the built program on a 250 km line with a million readings, given from the far end.
 set -eu
+. "$(dirname "$0")/helpers.sh"
 
 cat > line.json <<'END'
 {"from_m": 0, "to_m": 250000, "speed_kmh": 50, "gauge_mm": 1435, "chord_m": 10}
 END
-cat > standard.json <<'END'
-{
-  "max_spacing_m": 0.25,
-  "twist_lengths_m": [2, 6],
-  "tolerances": {"wide_gauge_mm": 10, "tight_gauge_mm": 4, "cant_mm": 10, "top_mm": 10,
-                 "alignment_mm": 10, "twist_mm": [8, 16]},
-  "bands": [
-    {"speed_kmh": 50, "urgency": "routine",
-     "limits": {"wide_gauge_mm": 15, "tight_gauge_mm": 6, "cant_mm": 15, "top_mm": 14,
-                "alignment_mm": 14, "twist_mm": [11, 22]}}
-  ],
-  "repair_days": {"routine": 90, "priority": 28, "urgent": 7, "immediate": 0},
-  "zones": {"margin_m": 10, "sign_interval_m": 5, "shortest_m": 30}
-}
-END
+write_standard_with_spacing 0.25
 
 # The gauge is far too wide in the middle of each 100 m, and one reading is missing.
 awk 'BEGIN {
@@ -34,10 +21,6 @@ exit_code_of_report_to() {
   "$PROGRAM" readings.csv --line line.json --standard standard.json --date 2027-01-05 > "$1" \
     || code=$?
   echo "$code"
-}
-
-expect() {
-  [ "$2" = "$3" ] || { echo "$1: expected $3, but got $2"; exit 1; }
 }
 
 expect "exit code" "$(exit_code_of_report_to report)" 1

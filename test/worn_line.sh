@@ -1,25 +1,12 @@
 #!/bin/sh
 # Runs the built program on 10 km of worn track, where 20,000 gauge defects join into one.
 set -eu
+. "$(dirname "$0")/helpers.sh"
 
 cat > line.json <<'END'
 {"from_m": 0, "to_m": 10000, "speed_kmh": 50, "gauge_mm": 1435, "chord_m": 10}
 END
-cat > standard.json <<'END'
-{
-  "max_spacing_m": 2,
-  "twist_lengths_m": [2, 6],
-  "tolerances": {"wide_gauge_mm": 10, "tight_gauge_mm": 4, "cant_mm": 10, "top_mm": 10,
-                 "alignment_mm": 10, "twist_mm": [8, 16]},
-  "bands": [
-    {"speed_kmh": 50, "urgency": "routine",
-     "limits": {"wide_gauge_mm": 15, "tight_gauge_mm": 6, "cant_mm": 15, "top_mm": 14,
-                "alignment_mm": 14, "twist_mm": [11, 22]}}
-  ],
-  "repair_days": {"routine": 90, "priority": 28, "urgent": 7, "immediate": 0},
-  "zones": {"margin_m": 10, "sign_interval_m": 5, "shortest_m": 30}
-}
-END
+write_standard_with_spacing 2
 
 # Every second reading has a bad gauge and top. The rest have the gauge that's given first.
 report_with_gauge() {
@@ -29,10 +16,6 @@ report_with_gauge() {
   }' > readings.csv
   shift
   "$PROGRAM" readings.csv --line line.json --standard standard.json "$@" || [ $? = 1 ]
-}
-
-expect() {
-  [ "$2" = "$3" ] || { echo "$1: expected $3, but got $2"; exit 1; }
 }
 
 report_with_gauge 1445 --date 2027-01-05 --json > first.json

@@ -9,18 +9,24 @@ import trambands {
   read_report, text_report,
 }
 
-const example_line: Str = embed "../example/line.json"
-const example_standard: Str = embed "../example/standard.json"
+const line_json: Str = embed "../example/line.json"
+const standard_json: Str = embed "../example/standard.json"
 const example_readings: Str = embed "../example/readings.csv"
 const example_report: Str = embed "../example/report.txt"
 const example_next_readings: Str = embed "../example/next_readings.csv"
 const example_next_report: Str = embed "../example/next_report.txt"
 
+fn example_standard() -> Standard { json.decode_strict<Standard>(standard_json) }
+
+fn example_survey(date: time.Date, readings: Str = example_readings) -> Survey {
+  Survey(json.decode_strict<Line>(line_json), date, read_csv(readings))
+}
+
+fn january(day: Int) -> time.Date { time.Date.of(2027, 1, day) else panic("that's a date") }
+
 test "another project can assess the example, and read the answers" {
-  line = json.decode_strict<Line>(example_line)
-  standard = json.decode_strict<Standard>(example_standard)
-  date = time.Date.of(2027, 1, 5) else panic("that's a date")
-  assessment = assess(Survey(line, date, read_csv(example_readings)), standard)
+  date = january(5)
+  assessment = assess(example_survey(date), example_standard())
 
   expect assessment.clearance_at(192.5) == :measured(30)
   expect assessment.zones.map(zone => (Int(zone.speed), zone.to_fix.size)) == [(30, 1), (10, 1)]
@@ -31,7 +37,7 @@ test "another project can assess the example, and read the answers" {
 }
 
 test "another project can't build a standard whose spacing is more than a twist length" {
-  standard = json.decode_strict<Standard>(example_standard)
+  standard = example_standard()
   twist_lengths: List<Length> = each([2, 6], [6, 2], [2, 2])
   max_spacing: Length = each(1.999, 2, 2.001, 5, 7)
 
@@ -57,21 +63,17 @@ test "another project can name the rail that's measured" {
     versine: 490.73,
   })
 
-  date = time.Date.of(2027, 1, 5) else panic("that's a date")
   versine_rail: Direction? = each(none, :left, :right)
-  survey = Survey(Line { ..line, versine_rail }, date, readings)
-  assessment = assess(survey, json.decode_strict<Standard>(example_standard))
+  survey = Survey(Line { ..line, versine_rail }, january(5), readings)
+  assessment = assess(survey, example_standard())
   expect assessment.is_passed() == (versine_rail == :left)
 }
 
 test "another project can follow one survey with the next" {
-  line = json.decode_strict<Line>(example_line)
-  standard = json.decode_strict<Standard>(example_standard)
-  [first_day, next_day] =
-    [5, 20].filter_map(day => time.Date.of(2027, 1, day)) else panic("those are dates")
-  first = assess(Survey(line, first_day, read_csv(example_readings)), standard)
+  first = assess(example_survey(january(5)), example_standard())
   previous = read_report(json_report(first))
-  next = assess(Survey(line, next_day, read_csv(example_next_readings)), standard, previous)
+  next_day = january(20)
+  next = assess(example_survey(next_day, example_next_readings), example_standard(), previous)
 
   expect next.repairs.map(repair => repair.history.status) == [:carried, :repeat, :new]
   expect next.repairs.map(repair => repair.is_overdue_on(next_day)) == [false, true, false]
@@ -81,11 +83,10 @@ test "another project can follow one survey with the next" {
 }
 
 test "another project can give its gangs the weekends off" {
-  line = json.decode_strict<Line>(example_line)
   weekends_off = each(false, true)
-  standard = Standard { ..json.decode_strict<Standard>(example_standard), weekends_off }
-  monday = time.Date.of(2027, 1, 4) else panic("that's a date")
-  assessment = assess(Survey(line, monday, read_csv(example_readings)), standard)
+  standard = Standard { ..example_standard(), weekends_off }
+  monday = january(4)
+  assessment = assess(example_survey(monday), standard)
   expect assessment.repairs[0].deadline == time.Date.of(2027, 4, if weekends_off { 5 } else { 4 })
 }
 
