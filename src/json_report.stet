@@ -62,11 +62,31 @@ data ClearedEntry { id: DefectId, fault: Fault, from_m: Metres, to_m: Metres }
   where from_m < to_m, "must start before it ends"
 
 pub fn json_report(assessment: Assessment) -> Text {
-  is_follow_up = assessment.previous_date is not none
-  report = Report {
+  repairs = assessment.repairs
+  report = if assessment.previous_date is none {
+    report_with(assessment, repairs.map(repair => defect_entry(repair, assessment)))
+  } else {
+    report_with(
+      assessment,
+      repairs.map(repair => entry_with_history(repair, assessment)),
+      next_id: assessment.next_id,
+      cleared: assessment.cleared.map(cleared_entry),
+    )
+  }
+
+  "{json.encode(report)}\n"
+}
+
+fn report_with(
+  assessment: Assessment,
+  take defects: List<DefectEntry>,
+  next_id: DefectId? = none,
+  take cleared: List<ClearedEntry>? = none,
+) -> Report {
+  Report {
     date: assessment.date,
     is_passed: assessment.is_passed(),
-    defects: assessment.repairs.map(repair => defect_entry(repair, assessment)),
+    defects,
     zones: assessment.zones.map(zone => ZoneEntry {
       from_m: zone.stretch.from,
       to_m: zone.stretch.to,
@@ -82,16 +102,14 @@ pub fn json_report(assessment: Assessment) -> Text {
       from_m: stretch.from,
       to_m: stretch.to,
     }),
-    next_id: if is_follow_up { assessment.next_id } else { none },
-    cleared: if is_follow_up { assessment.cleared.map(cleared_entry) } else { none },
+    next_id,
+    cleared,
   }
-
-  "{json.encode(report)}\n"
 }
 
 fn defect_entry(repair: Repair, assessment: Assessment) -> DefectEntry {
   defect = repair.defect
-  entry = DefectEntry {
+  DefectEntry {
     id: repair.id,
     fault: defect.fault,
     from_m: defect.stretch.from,
@@ -108,10 +126,11 @@ fn defect_entry(repair: Repair, assessment: Assessment) -> DefectEntry {
     deadline: repair.deadline,
     coincides_with: assessment.ids_of(repair.coincides_with),
   }
+}
 
-  if assessment.previous_date is none { return entry }
+fn entry_with_history(repair: Repair, assessment: Assessment) -> DefectEntry {
   DefectEntry {
-    ..entry,
+    ..defect_entry(repair, assessment),
     status: repair.history.status,
     first_seen: repair.history.first_seen,
     is_overdue: repair.is_overdue_on(assessment.date),
