@@ -221,11 +221,6 @@ pub fn RepairDays.allowed(self, urgency: Urgency) -> Days {
   }
 }
 
-// Returns the date that the days end on, or none if that's beyond the end of the calendar.
-pub fn RepairDays.deadline(self, surveyed: time.Date, urgency: Urgency) -> time.Date? {
-  surveyed.plus_days(@allowed(urgency))
-}
-
 // Counts the days from a survey to a deadline, including any wait for Monday.
 pub spec fn Standard.days_to_repair(self, surveyed: time.Date, urgency: Urgency) -> Int {
   days = match urgency {
@@ -248,7 +243,7 @@ pub fn Standard.deadline(self, surveyed: time.Date, urgency: Urgency) -> time.Da
     time.days_between(surveyed, deadline) == @days_to_repair(surveyed, urgency)
   }
 
-  end = try @repair_days.deadline(surveyed, urgency)
+  end = try surveyed.plus_days(@repair_days.allowed(urgency))
   if not @weekends_off or urgency == :immediate { return end }
   weekday_on_or_after(end)
 }

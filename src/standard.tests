@@ -35,10 +35,10 @@ test "tables that contradict themselves are refused" {
 }
 
 test "a deadline counts calendar days from the survey" {
-  days = sample_standard().repair_days
-  expect days.deadline(date("2028-02-25"), :urgent) == date("2028-03-03")
-  expect days.deadline(date("2027-01-05"), :immediate) == date("2027-01-05")
-  expect days.deadline(date("9999-12-30"), :routine) is none
+  standard = sample_standard()
+  expect standard.deadline(date("2028-02-25"), :urgent) == date("2028-03-03")
+  expect standard.deadline(date("2027-01-05"), :immediate) == date("2027-01-05")
+  expect standard.deadline(date("9999-12-30"), :routine) is none
 }
 
 test "with weekends off, only a Saturday or a Sunday moves, and an immediate repair never does" {
