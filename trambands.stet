@@ -15,6 +15,7 @@ import ./src/following
 import ./src/ids
 import ./src/json_report as as_json
 import ./src/previous
+import ./src/readings_csv
 import ./src/repairs
 import ./src/standard
 import ./src/stretch
@@ -25,7 +26,7 @@ import ./src/zones
 
 // Reads a survey's readings, which have the columns that README.md lists.
 pub fn read_csv(text: Str) -> List<Reading> fails csv.ParseError | csv.RecordError {
-  survey.read_csv(text)
+  readings_csv.read_csv(text)
 }
 
 // Reads what `json_report` wrote, for the next survey to follow.

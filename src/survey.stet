@@ -1,3 +1,4 @@
+// The readings that were taken along a line, and the rules that they have to meet.
 import csv
 import time
 import ./design { Line }
@@ -13,63 +14,12 @@ pub data Reading {
   versine: Measurement?,
 }
 
-Reading is csv.Csv {
+pub Reading is csv.Csv {
   at as "position_m"
   gauge as "gauge_mm"
   cant as "cant_mm"
   top as "top_mm"
   versine as "versine_mm"
-}
-
-pub fn read_csv(text: Str) -> List<Reading> {
-  check_one_line_each(text)
-  renamed = without_repeated_names(text)
-  csv.decode<Reading>(renamed else text, ',', csv.RecordOptions { trim_cells: true })
-}
-
-const padding = ascii_set(" \t")  // This is what `trim_cells` takes off a name.
-
-// The decoder lets columns share only a blank name, so this blanks the repeats among those that are
-// ignored. Returns none if there aren't any.
-fn without_repeated_names(text: Str) -> Text? {
-  var header = csv.reader(text, ',')
-  if not header.next() { return none }
-
-  real_names = csv.column_names<Reading>()
-  var seen = Set<Text>(), changes = List<csv.Change>()
-  for column, cell in header.row {
-    name = cell.trim_chars(padding)
-    if seen.has(name) and not cell.is_empty() {
-      if real_names.has(name) {
-        fail csv.ParseError { line: header.line, kind: :duplicate_column }
-      }
-
-      changes.push(:set(header.row_number, column, ""))
-    }
-
-    seen.add(name)
-  }
-
-  if changes.is_empty() { return none }
-  csv.with_changes(text, csv.Writer.for_programs(','), changes) catch csv.MissingRow(_) {
-    panic("the header was just read")
-  }
-}
-
-// CSV lets a quoted cell run over several lines, so two ditto marks would make a note of the rows
-// between them. What isn't CSV at all is left for the decoder to refuse.
-fn check_one_line_each(text: Str) {
-  if not text.has('"') { return }
-
-  var rows = csv.reader(text, ',')
-  while rows.next() catch _ { false } {
-    index = rows.row.find_where(cell => cell.has('\n') or cell.has('\r')) else continue
-    fail csv.RecordError {
-      column: "column {index + 1}",
-      line: rows.line,
-      message: "has a line break, which could hide a row",
-    }
-  }
 }
 
 // Returns the value in which a fault would show.
