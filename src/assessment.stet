@@ -72,7 +72,7 @@ spec fn can_follow(survey: Survey, standard: Standard, report: PreviousReport) -
 pub fn assess(survey: Survey, standard: Standard, previous: PreviousReport?) -> Assessment {
   spec before = earlier_defects(previous)
   spec unused = first_unused_id(previous)
-  spec unseen = carried_defects(before, survey, standard)
+  spec to_carry = carried_defects(before, survey, standard)
 
   // It refuses only a line that's too fast for the tables, a report that it can't follow, or a date
   // at the end of the calendar.
@@ -95,7 +95,7 @@ pub fn assess(survey: Survey, standard: Standard, previous: PreviousReport?) -> 
   // Every bad reading, and every carried defect, is in a defect that's as strict as it needs, and
   // no defect is made up.
   claim if succeeds {
-    as_findings(unseen, standard) returns found
+    as_findings(to_carry, standard) returns found
       and are_defects_of(result.defects(), survey, standard, found)
       and is_in_order(result.defects())
   }
@@ -110,7 +110,7 @@ pub fn assess(survey: Survey, standard: Standard, previous: PreviousReport?) -> 
   claim if succeeds {
     every repair in result.repairs {
       is_history_of(repair.history, repair.defect, before, survey.date)
-        and repair.history.status == status_of(repair.defect, before, unseen)
+        and repair.history.status == status_of(repair.defect, before, to_carry)
     }
   }
 

@@ -14,6 +14,10 @@ pub spec fn is_carried(known: EarlierDefect, survey: Survey, standard: Standard)
 
 // Says that the reading has a value on the defect's own track. Its ends are where the good readings
 // beside it were, so one counts only if it was worst there, as it may be at an end of the line.
+//
+// The rule is written three times on purpose, so that a slip in one shows. `has_value_on` is the
+// code that runs, and is proved against this. This is checked in turn by `was_not_looked_at` in
+// proved.stet.
 pub spec fn looks_at(reading: Reading, known: EarlierDefect) -> Bool {
   reading.value_for(known.fault) is not none
     and known.stretch.from <= reading.at <= known.stretch.to
@@ -62,7 +66,8 @@ fn carried_of(
   })
 }
 
-// A short defect can lie between two values that are close enough to leave no gap.
+// A short defect can lie between two values that are close enough to leave no gap. This is checked
+// by `looks_at`, so it mustn't call that.
 fn has_value_on(known: EarlierDefect, survey: Survey) -> Bool {
   claim result == any reading in survey.readings { looks_at(reading, known) }
 

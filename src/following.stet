@@ -1,6 +1,6 @@
 // Matches today's defects with the earlier ones that they continue.
 import time
-import ./defects { Defect, are_distinct, is_ascending, is_in_order }
+import ./defects { Defect, are_distinct, is_in_order }
 import ./ids { DefectId }
 import ./previous { EarlierDefect }
 import ./standard { Fault }

@@ -1,27 +1,27 @@
-// A speed profile gives each position on a line one speed. It's a list of limits, end to end.
+// A speed profile gives each position on a line one speed. It's a list of speed limits, end to end.
 import ./stretch { Stretch }
 import ./units { Distance, Metres, Position, Speed }
 
-pub data Limit { stretch: Stretch, speed: Speed }
+pub data SpeedLimit { stretch: Stretch, speed: Speed }
 
 // The limits are in order, and no two overlap.
-pub spec fn are_apart(limits: [Limit]) -> Bool {
+pub spec fn are_apart(limits: [SpeedLimit]) -> Bool {
   every later in 0..limits.size {
     every earlier in 0..later { limits[earlier].stretch.to <= limits[later].stretch.from }
   }
 }
 
 // Each limit starts where the one before it ends.
-pub spec fn has_no_holes(limits: [Limit]) -> Bool {
+pub spec fn has_no_holes(limits: [SpeedLimit]) -> Bool {
   every i in 1..limits.size { limits[i - 1].stretch.to == limits[i].stretch.from }
 }
 
-pub spec fn Limit.touches(self, other: Limit) -> Bool {
+pub spec fn SpeedLimit.touches(self, other: SpeedLimit) -> Bool {
   @stretch.to == other.stretch.from or other.stretch.to == @stretch.from
 }
 
 // The speed changes wherever two limits meet.
-pub spec fn are_joined(limits: [Limit]) -> Bool {
+pub spec fn are_joined(limits: [SpeedLimit]) -> Bool {
   every one in limits {
     every other in limits {
       if one.touches(other) { one.speed != other.speed }
@@ -29,23 +29,23 @@ pub spec fn are_joined(limits: [Limit]) -> Bool {
   }
 }
 
-pub spec fn is_profile(limits: [Limit]) -> Bool {
+pub spec fn is_profile(limits: [SpeedLimit]) -> Bool {
   are_apart(limits) and has_no_holes(limits) and are_joined(limits)
 }
 
 // It gives all of the part's track the part's speed.
-pub spec fn Limit.includes(self, part: Limit) -> Bool {
+pub spec fn SpeedLimit.includes(self, part: SpeedLimit) -> Bool {
   @speed == part.speed and @stretch.contains(part.stretch)
 }
 
 // Some limit keeps trams at this position to this speed or less.
-pub spec fn is_held_to(limits: [Limit], at: Metres, speed: Int) -> Bool {
+pub spec fn is_held_to(limits: [SpeedLimit], at: Metres, speed: Int) -> Bool {
   any limit in limits { limit.stretch.covers(at) and limit.speed <= speed }
 }
 
 // Returns the profile that gives each position the lowest of the line's speed and those of the
 // demands that cover it. The demands may overlap, and be in any order.
-pub fn strictest(line: Limit, demands: [Limit]) -> List<Limit> {
+pub fn strictest(line: SpeedLimit, demands: [SpeedLimit]) -> List<SpeedLimit> {
   require demands.all(demand => line.stretch.contains(demand.stretch))
 
   claim is_profile(result)
@@ -73,7 +73,7 @@ pub fn strictest(line: Limit, demands: [Limit]) -> List<Limit> {
 }
 
 // No demand starts or ends partway along a piece.
-spec fn lines_up(pieces: [Limit], demands: [Limit]) -> Bool {
+spec fn lines_up(pieces: [SpeedLimit], demands: [SpeedLimit]) -> Bool {
   every piece in pieces {
     every demand in demands {
       if demand.stretch.overlaps(piece.stretch) { demand.stretch.contains(piece.stretch) }
@@ -81,7 +81,7 @@ spec fn lines_up(pieces: [Limit], demands: [Limit]) -> Bool {
   }
 }
 
-fn cut_at_ends(line: Limit, demands: [Limit]) -> List<Limit> {
+fn cut_at_ends(line: SpeedLimit, demands: [SpeedLimit]) -> List<SpeedLimit> {
   proved require demands.all(demand => line.stretch.contains(demand.stretch))
 
   claim are_apart(result) and has_no_holes(result) and lines_up(result, demands)
@@ -103,7 +103,7 @@ fn cut_at_ends(line: Limit, demands: [Limit]) -> List<Limit> {
   }
 
   cuts.sort()
-  var pieces = List<Limit>(), reached = line.stretch.from
+  var pieces = List<SpeedLimit>(), reached = line.stretch.from
   for index, cut in cuts {
     invariant line.stretch.from <= reached <= line.stretch.to
     invariant every done in cuts[..index] { done <= reached }
@@ -115,7 +115,7 @@ fn cut_at_ends(line: Limit, demands: [Limit]) -> List<Limit> {
     }
 
     if cut <= reached { continue }
-    pieces.push(Limit { stretch: Stretch { from: reached, to: cut }, speed: line.speed })
+    pieces.push(SpeedLimit { stretch: Stretch { from: reached, to: cut }, speed: line.speed })
     reached = cut
   }
 
@@ -123,7 +123,7 @@ fn cut_at_ends(line: Limit, demands: [Limit]) -> List<Limit> {
 }
 
 // Slows each piece that the demand overlaps.
-fn lower(edit pieces: List<Limit>, demand: Limit) {
+fn lower(edit pieces: List<SpeedLimit>, demand: SpeedLimit) {
   proved require are_apart(pieces)
 
   claim pieces.size == old pieces.size
@@ -142,7 +142,7 @@ fn lower(edit pieces: List<Limit>, demand: Limit) {
 }
 
 // Returns the range of indexes of the limits that overlap a stretch.
-pub fn overlapping(limits: [Limit], stretch: Stretch) -> (Size, Size) {
+pub fn overlapping(limits: [SpeedLimit], stretch: Stretch) -> (Size, Size) {
   proved require are_apart(limits)
 
   claim result.1 <= limits.size
@@ -158,7 +158,7 @@ pub fn overlapping(limits: [Limit], stretch: Stretch) -> (Size, Size) {
 // Merges each piece that's too short to be worth speeding up for into a slower neighbour. Faster
 // pieces go first, each into the faster of its slower neighbours, so that little speed is lost and
 // the result is the same from either end of the line.
-pub fn merge_short(profile: [Limit], shortest: Distance) -> List<Limit> {
+pub fn merge_short(profile: [SpeedLimit], shortest: Distance) -> List<SpeedLimit> {
   proved require is_profile(profile)
 
   claim is_profile(result)
@@ -187,7 +187,7 @@ pub fn merge_short(profile: [Limit], shortest: Distance) -> List<Limit> {
 
 // Says that each long piece has kept its speed, and that each speed has spread from a piece that
 // had it before, and no further than the profile went.
-pub spec fn is_grown_from(after: [Limit], before: [Limit], shortest: Distance) -> Bool {
+pub spec fn is_grown_from(after: [SpeedLimit], before: [SpeedLimit], shortest: Distance) -> Bool {
   (every part in before {
     part.stretch.length() < shortest or any piece in after { piece.includes(part) }
   })
@@ -201,14 +201,14 @@ pub spec fn is_grown_from(after: [Limit], before: [Limit], shortest: Distance) -
 }
 
 // Says that a piece is long enough, or has no slower neighbour to merge into.
-pub spec fn is_settled(piece: Limit, profile: [Limit], shortest: Distance) -> Bool {
+pub spec fn is_settled(piece: SpeedLimit, profile: [SpeedLimit], shortest: Distance) -> Bool {
   piece.stretch.length() >= shortest or every other in profile {
     if other.touches(piece) { other.speed >= piece.speed }
   }
 }
 
 // Settles every piece of this speed, and unsettles none that's faster.
-fn merge_speed(profile: [Limit], speed: Speed, shortest: Distance) -> List<Limit> {
+fn merge_speed(profile: [SpeedLimit], speed: Speed, shortest: Distance) -> List<SpeedLimit> {
   proved require is_profile(profile)
 
   claim is_profile(result) and is_no_faster(result, profile)
@@ -224,7 +224,7 @@ fn merge_speed(profile: [Limit], speed: Speed, shortest: Distance) -> List<Limit
   join_equal(slow_short(profile, speed, shortest))
 }
 
-pub spec fn is_no_faster(after: [Limit], before: [Limit]) -> Bool {
+pub spec fn is_no_faster(after: [SpeedLimit], before: [SpeedLimit]) -> Bool {
   every at: Metres {
     every speed: Int {
       if is_held_to(before, at, speed) { is_held_to(after, at, speed) }
@@ -233,7 +233,7 @@ pub spec fn is_no_faster(after: [Limit], before: [Limit]) -> Bool {
 }
 
 // Gives each short piece of this speed the speed of a slower neighbour, if it has one.
-fn slow_short(profile: [Limit], speed: Speed, shortest: Distance) -> List<Limit> {
+fn slow_short(profile: [SpeedLimit], speed: Speed, shortest: Distance) -> List<SpeedLimit> {
   proved require is_profile(profile)
 
   claim result.size == profile.size
@@ -251,9 +251,9 @@ fn slow_short(profile: [Limit], speed: Speed, shortest: Distance) -> List<Limit>
 }
 
 spec fn is_slowed(
-  now: Limit,
-  was: Limit,
-  profile: [Limit],
+  now: SpeedLimit,
+  was: SpeedLimit,
+  profile: [SpeedLimit],
   speed: Speed,
   shortest: Distance,
 ) -> Bool {
@@ -264,7 +264,7 @@ spec fn is_slowed(
 }
 
 // Joins neighbours that have the same speed.
-fn join_equal(pieces: [Limit]) -> List<Limit> {
+fn join_equal(pieces: [SpeedLimit]) -> List<SpeedLimit> {
   proved require are_apart(pieces) and has_no_holes(pieces)
 
   claim is_profile(result)
@@ -280,7 +280,7 @@ fn join_equal(pieces: [Limit]) -> List<Limit> {
 
   claim every whole in result { has_ends_from(whole, pieces) }
 
-  var joined = List<Limit>()
+  var joined = List<SpeedLimit>()
   for index, piece in pieces {
     invariant if joined.last() is some(last) { last.stretch.to == pieces[index - 1].stretch.to }
 
@@ -296,7 +296,7 @@ fn join_equal(pieces: [Limit]) -> List<Limit> {
   joined
 }
 
-spec fn has_ends_from(whole: Limit, pieces: [Limit]) -> Bool {
+spec fn has_ends_from(whole: SpeedLimit, pieces: [SpeedLimit]) -> Bool {
   (any first in pieces {
     whole.includes(first) and first.stretch.from == whole.stretch.from
   }) and any last in pieces { whole.includes(last) and last.stretch.to == whole.stretch.to }

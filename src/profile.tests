@@ -1,7 +1,7 @@
 import ./fixtures { between }
 
-fn limit(from: Position, to: Position, speed: Speed) -> Limit {
-  Limit { stretch: between(from, to), speed }
+fn limit(from: Position, to: Position, speed: Speed) -> SpeedLimit {
+  SpeedLimit { stretch: between(from, to), speed }
 }
 
 const line = limit(0, 100, 50)

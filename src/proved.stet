@@ -362,11 +362,11 @@ pub proof fn never_too_fast_on_a_carried_defect(
   previous: PreviousReport,
   known: EarlierDefect,
   check: Check,
-  unseen: Metres,
+  unmeasured_at: Metres,
   position: Position,
 ) {
-  require previous.defects.has(known), known.stretch.from <= unseen < known.stretch.to
-  require not is_measured(survey, standard, known.fault, unseen)
+  require previous.defects.has(known), known.stretch.from <= unmeasured_at < known.stretch.to
+  require not is_measured(survey, standard, known.fault, unmeasured_at)
   require known.stretch.from <= survey.line.track_at(position) < known.stretch.to
   require check.fault() == known.fault
   require if check is :twist(index) {
@@ -385,6 +385,9 @@ pub proof fn never_too_fast_on_a_carried_defect(
 
 // Says that nothing on a known defect's own track was read for its fault. Its two ends are where
 // the good readings beside it were, so they don't count unless it was worst there.
+//
+// This checks `looks_at` in carrying.stet, by stating its rule again from the other side. The
+// proofs that use it fail if the two disagree, so it mustn't call that.
 pub spec fn was_not_looked_at(known: EarlierDefect, survey: Survey) -> Bool {
   every reading in survey.readings {
     reading.value_for(known.fault) is none
@@ -397,7 +400,7 @@ pub spec fn was_not_looked_at(known: EarlierDefect, survey: Survey) -> Bool {
 
 // However good and however close the values on each side are, a defect that nobody looked at stays
 // listed in full and is due no later, and trams are held to what its old worst value allows.
-pub proof fn unseen_defect_is_never_cleared(
+pub proof fn stepped_over_defect_is_never_cleared(
   survey: Survey,
   standard: Standard,
   previous: PreviousReport,

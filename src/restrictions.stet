@@ -1,10 +1,12 @@
-// Turns demands for lower speeds into limits that are strict enough, and no stricter than merging
-// makes them.
-import ./profile { Limit, are_apart, are_joined, is_held_to, is_profile, merge_short, strictest }
+// Turns demands for lower speeds into speed limits that are strict enough, and no stricter than
+// merging makes them.
+import ./profile {
+  SpeedLimit, are_apart, are_joined, is_held_to, is_profile, merge_short, strictest,
+}
 import ./units { Distance, Metres }
 
 // Says that the lowest speed that's asked for, at every position of `steady`, is exactly its own.
-pub spec fn is_asked_for(steady: Limit, line: Limit, demands: [Limit]) -> Bool {
+pub spec fn is_asked_for(steady: SpeedLimit, line: SpeedLimit, demands: [SpeedLimit]) -> Bool {
   line.stretch.contains(steady.stretch) and steady.speed <= line.speed and every at: Metres {
     if steady.stretch.covers(at) {
       (steady.speed == line.speed or is_held_to(demands, at, steady.speed))
@@ -15,9 +17,9 @@ pub spec fn is_asked_for(steady: Limit, line: Limit, demands: [Limit]) -> Bool {
 
 // Says that these limits meet every demand, and restrict no more than merging calls for.
 pub spec fn are_restrictions_for(
-  limits: [Limit],
-  line: Limit,
-  demands: [Limit],
+  limits: [SpeedLimit],
+  line: SpeedLimit,
+  demands: [SpeedLimit],
   shortest: Distance,
 ) -> Bool {
   meet_every_demand = every demand in demands {
@@ -31,7 +33,7 @@ pub spec fn are_restrictions_for(
   have_causes = every limit in limits { has_cause(limit, line, demands, shortest) }
 
   // Track that's long enough at one speed gets just that speed, and no limit if it's the line's.
-  keep_steady_speeds = every steady: Limit {
+  keep_steady_speeds = every steady: SpeedLimit {
     if steady.stretch.length() >= min(shortest, line.stretch.length())
         and is_asked_for(steady, line, demands) {
       every limit in limits {
@@ -49,7 +51,12 @@ pub spec fn are_restrictions_for(
 
 // Says that a demand for this limit's speed overlaps it, and is all inside it if the limit is
 // short.
-pub spec fn has_cause(limit: Limit, line: Limit, demands: [Limit], shortest: Distance) -> Bool {
+pub spec fn has_cause(
+  limit: SpeedLimit,
+  line: SpeedLimit,
+  demands: [SpeedLimit],
+  shortest: Distance,
+) -> Bool {
   limit.speed < line.speed and line.stretch.contains(limit.stretch) and any demand in demands {
     demand.speed == limit.speed
       and demand.stretch.overlaps(limit.stretch)
@@ -58,7 +65,11 @@ pub spec fn has_cause(limit: Limit, line: Limit, demands: [Limit], shortest: Dis
 }
 
 // Returns the parts of the merged profile that are slower than the line.
-pub fn restrictions(line: Limit, demands: [Limit], shortest: Distance) -> List<Limit> {
+pub fn restrictions(
+  line: SpeedLimit,
+  demands: [SpeedLimit],
+  shortest: Distance,
+) -> List<SpeedLimit> {
   require demands.all(demand => line.stretch.contains(demand.stretch))
 
   claim are_restrictions_for(result, line, demands, shortest)
@@ -109,7 +120,7 @@ pub fn restrictions(line: Limit, demands: [Limit], shortest: Distance) -> List<L
     }
   }
 
-  prove every steady: Limit {
+  prove every steady: SpeedLimit {
     if steady.stretch.length() >= min(shortest, line.stretch.length())
         and is_asked_for(steady, line, demands) {
       any piece in merged { piece.includes(steady) }
@@ -126,7 +137,7 @@ pub fn restrictions(line: Limit, demands: [Limit], shortest: Distance) -> List<L
 }
 
 // Track that has one speed throughout is all in one piece of a profile.
-proof fn is_in_one_piece(steady: Limit, profile: [Limit]) {
+proof fn is_in_one_piece(steady: SpeedLimit, profile: [SpeedLimit]) {
   require is_profile(profile)
   require every at: Metres {
     if steady.stretch.covers(at) {

@@ -1,7 +1,7 @@
 // Turns defects into speed restriction zones that can be signed and driven.
 import ./defects { Defect, is_ascending }
 import ./design { Line }
-import ./profile { Limit, are_apart, is_held_to, overlapping }
+import ./profile { SpeedLimit, are_apart, is_held_to, overlapping }
 import ./restrictions { are_restrictions_for, is_asked_for, restrictions }
 import ./standard { ZoneRules }
 import ./stretch { Stretch }
@@ -38,7 +38,7 @@ pub spec fn lie_on(defects: [Defect], line: Line) -> Bool {
 pub spec fn are_zones_for(zones: [Zone], line: Line, defects: [Defect], rules: ZoneRules) -> Bool {
   if not lie_on(defects, line) { return false }
   demands = defects.map(defect => demand_of(defect, line, rules))
-  limits = zones.map(zone => Limit { stretch: zone.stretch, speed: zone.speed })
+  limits = zones.map(zone => SpeedLimit { stretch: zone.stretch, speed: zone.speed })
   are_restrictions_for(limits, whole_line(line), demands, rules.shortest)
     and (every zone in zones { lists_causes(zone, demands, line.speed) })
     and every zone in zones {
@@ -47,7 +47,7 @@ pub spec fn are_zones_for(zones: [Zone], line: Line, defects: [Defect], rules: Z
 }
 
 // Says that the zone lists, once each, just the demands that restrict some part of it.
-spec fn lists_causes(zone: Zone, demands: [Limit], line_speed: Speed) -> Bool {
+spec fn lists_causes(zone: Zone, demands: [SpeedLimit], line_speed: Speed) -> Bool {
   is_ascending(zone.to_fix) and every index: Size {
     zone.to_fix.has(index)
       == (index < demands.size
@@ -95,7 +95,7 @@ pub proof fn margins_are_protected(
 
   claim any zone in zones { zone.stretch.covers(at) and zone.speed <= defect.grade.speed }
 
-  limits = zones.map(zone => Limit { stretch: zone.stretch, speed: zone.speed })
+  limits = zones.map(zone => SpeedLimit { stretch: zone.stretch, speed: zone.speed })
 
   // The defect's demand covers its margin, and the zones meet every demand.
   prove demand_of(defect, line, rules).stretch.covers(at)
@@ -125,7 +125,7 @@ pub proof fn fixing_lifts(
   claim is_lifted == are_fixed
 
   demands = left.map(defect => demand_of(defect, line, rules))
-  limits = after.map(other => Limit { stretch: other.stretch, speed: other.speed })
+  limits = after.map(other => SpeedLimit { stretch: other.stretch, speed: other.speed })
 
   // Nothing restricts the zone's track now, and it's too long to be merged into a neighbour.
   prove if are_fixed { is_lifted } by {
@@ -134,7 +134,7 @@ pub proof fn fixing_lifts(
     }
 
     prove is_asked_for(
-      Limit { stretch: zone.stretch, speed: line.speed },
+      SpeedLimit { stretch: zone.stretch, speed: line.speed },
       whole_line(line),
       demands,
     )
@@ -148,21 +148,21 @@ pub proof fn fixing_lifts(
 }
 
 // The claims about zones call this and `demand_of`, so each has to say what it returns.
-fn whole_line(line: Line) -> Limit {
+fn whole_line(line: Line) -> SpeedLimit {
   claim result.stretch.from == line.from and result.stretch.to == line.to
   claim result.speed == line.speed
 
-  Limit { stretch: line.stretch(), speed: line.speed }
+  SpeedLimit { stretch: line.stretch(), speed: line.speed }
 }
 
-fn demand_of(defect: Defect, line: Line, rules: ZoneRules) -> Limit {
+fn demand_of(defect: Defect, line: Line, rules: ZoneRules) -> SpeedLimit {
   require line.stretch().contains(defect.stretch)
 
   claim never panics
   claim result.speed == defect.grade.speed
   claim result.stretch == cordon(defect.stretch, line.stretch(), rules)
 
-  Limit { stretch: cordon(defect.stretch, line.stretch(), rules), speed: defect.grade.speed }
+  SpeedLimit { stretch: cordon(defect.stretch, line.stretch(), rules), speed: defect.grade.speed }
 }
 
 // Returns the zone that a defect would need if it were the only one.
@@ -197,7 +197,7 @@ fn sign_at_or_before(at: Metres, interval: Length) -> Metres {
 }
 
 // Makes a zone of each limit, which lists the demands that restrict any part of it.
-fn with_causes(limits: [Limit], demands: [Limit], line_speed: Speed) -> List<Zone> {
+fn with_causes(limits: [SpeedLimit], demands: [SpeedLimit], line_speed: Speed) -> List<Zone> {
   proved require are_apart(limits)
 
   claim result.size == limits.size
