@@ -136,7 +136,7 @@ fn match_up(defects: [Defect], earlier: [EarlierDefect]) -> List<List<EarlierDef
       invariant has_matches_before(matches, defects, earlier, done, earlier[..next])
 
       if known.fault != fault { continue }
-      (first, end) = known.stretch.find_overlaps(stretches)
+      (first, end) = known.stretch.find_overlaps(stretches, stretch => stretch)
       spec before = matches
       for found in first..end {
         invariant matches.size == defects.size and every i in 0..defects.size {

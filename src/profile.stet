@@ -137,22 +137,8 @@ fn lower(edit pieces: List<SpeedLimit>, demand: SpeedLimit) {
         }
   }
 
-  (first, end) = overlapping(pieces, demand.stretch)
+  (first, end) = demand.stretch.find_overlaps(pieces, piece => piece.stretch)
   for index in first..end { pieces[index].speed = min(pieces[index].speed, demand.speed) }
-}
-
-// Returns the range of indexes of the limits that overlap a stretch.
-pub fn overlapping(limits: [SpeedLimit], stretch: Stretch) -> (Size, Size) {
-  proved require are_apart(limits)
-
-  claim result.1 <= limits.size
-  claim every i, limit in limits {
-    limit.stretch.overlaps(stretch) == (result.0 <= i < result.1)
-  }
-
-  first = limits.partition_point(limit => limit.stretch.to <= stretch.from)
-  end = limits.partition_point(limit => limit.stretch.from < stretch.to)
-  (first, end)
 }
 
 // Merges each piece that's too short to be worth speeding up for into a slower neighbour. Faster

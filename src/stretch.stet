@@ -37,15 +37,19 @@ pub spec fn are_in_sequence(stretches: [Stretch]) -> Bool {
   }
 }
 
-// Returns the start and end of the range of `others` that this stretch overlaps.
-pub fn Stretch.find_overlaps(self, others: [Stretch]) -> (Size, Size) {
-  proved require are_in_sequence(others)
+// Returns the start and end of the range of `items` whose stretches this one overlaps.
+pub fn Stretch.find_overlaps<T>(self, items: [T], stretch_of: fn(T) -> Stretch) -> (Size, Size) {
+  proved require every later in 0..items.size {
+    every earlier in 0..later {
+      stretch_of(items[earlier]).to <= stretch_of(items[later]).from
+    }
+  }
 
-  claim result.1 <= others.size
-  claim every i, other in others { @overlaps(other) == (result.0 <= i < result.1) }
+  claim result.1 <= items.size
+  claim every i, item in items { @overlaps(stretch_of(item)) == (result.0 <= i < result.1) }
 
-  first = others.partition_point(other => other.to <= @from)
-  end = others.partition_point(other => other.from < @to)
+  first = items.partition_point(item => stretch_of(item).to <= @from)
+  end = items.partition_point(item => stretch_of(item).from < @to)
   (first, end)
 }
 
@@ -54,7 +58,7 @@ pub fn Stretch.overlaps_any(self, others: [Stretch]) -> Bool {
 
   claim result == any at: Metres { @covers(at) and is_covered(others, at) }
 
-  (first, end) = @find_overlaps(others)
+  (first, end) = @find_overlaps(others, other => other)
   prove if first < end {
     at = max(@from, others[first].from)
     @covers(at) and is_covered(others, at)

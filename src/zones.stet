@@ -1,7 +1,7 @@
 // Turns defects into speed restriction zones that can be signed and driven.
 import ./defects { Defect, is_ascending }
 import ./design { Line }
-import ./profile { SpeedLimit, are_apart, is_held_to, overlapping }
+import ./profile { SpeedLimit, are_apart, is_held_to }
 import ./restrictions { are_restrictions_for, is_asked_for, restrictions }
 import ./standard { ZoneRules }
 import ./stretch { Stretch }
@@ -212,7 +212,7 @@ fn with_causes(limits: [SpeedLimit], demands: [SpeedLimit], line_speed: Speed) -
     invariant every zone in zones { lists_causes(zone, demands[..defect_index], line_speed) }
 
     if demand.speed >= line_speed { continue }
-    (first, end) = overlapping(limits, demand.stretch)
+    (first, end) = demand.stretch.find_overlaps(limits, limit => limit.stretch)
     for index in first..end { zones[index].to_fix.push(defect_index) }
   }
 
