@@ -27,6 +27,8 @@ These are the ones that neither SPEC.md nor README.md gives.
 - Spaces and tabs around a column's name don't make it another column.
 - A line break in a cell is an LF or a CR. A blank line, or a row whose cells are all empty, holds no
   reading and is skipped.
+- Files have to be UTF-8, and a quote inside an unquoted cell is refused, even in a column of notes.
+- Only some exponents are read, so `15e-1` is a measurement but `1.5e1` is refused.
 - An unknown field in the JSON is refused, and so is a `weekends_off` of `null`.
 - A line is refused if it's faster than the first band, or if its `gauge_mm` isn't above 0.
 - Positions and lengths go up to 10,000 km, and measurements and limits up to 100 m.
