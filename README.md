@@ -320,9 +320,9 @@ line speeds, and both reports of such surveys are read back. The model builds th
 lays a chord on it, and the versines agree to 0.01 mm. It also follows chains of up to four surveys,
 with the standard revised between some of them.
 
-A script runs a chain of surveys with up to a million readings. That many take about a second, or
-about 3 s and 850 MB if nearly all of them are bad. Following two million separate defects takes 5 to
-10 s and about 1.8 GB. Another script joins 20,000 defects into one, and checks that the text report stays
+A script runs a chain of surveys with up to a million readings. That many take about a second, or about
+3 s and 850 MB if nearly all of them are bad. Following two million separate defects takes 5 to 10 s
+and about 1.8 GB. Another script joins 20,000 defects into one, and checks that the text report stays
 under 4 MB.
 
 To check it all yourself, run `stet prove --thorough`, and then `stet test --thorough --scripts`.
